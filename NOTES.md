@@ -1,0 +1,22 @@
+# Notes
+
+## Open questions for the owner
+- **Where does a member's plan come from?** The spec doesn't say. Each callout names the plan that
+  its member held at the time, in a `plan` column. It also has an `id`, so that a bill can be traced.
+- **Is a tow at exactly 48 hours a repeat?** We say yes. Any later is a new incident.
+- **What if two members, or two plans, share an incident?** The spec defines a repeat by vehicle and
+  fault alone. So it's one incident, the first tow's plan sets the allowance, and each tow's excess
+  is owed by the member who called for that tow.
+- **Can an incident span two files?** A run knows only the file that it's given. A repeat whose first
+  tow is in another file would get a fresh allowance, so a file has to hold whole incidents.
+
+## What must always hold
+1. A repeat tow never gets a fresh allowance. All the tows of an incident together get no more than
+   the miles that the plan covers.
+2. A different vehicle, a different fault or a tow outside the 48 hours always gets its own full
+   allowance.
+3. A member pays for no mile while the incident has allowance left, and it's spent in time order.
+4. What the club pays and what the member owes add up to the callout's cost, to the cent, and
+   neither is negative.
+5. Shuffling the callouts changes nobody's bill.
+6. Nobody is billed from a file with a bad record, since that record could be another's first tow.
