@@ -1,7 +1,7 @@
 // What a tow costs, and how that cost is split between the club and the member.
 
-type Hundredths = Decimal(2)
-type Cents = Decimal(2)
+pub type Hundredths = Decimal(2)
+pub type Cents = Decimal(2)
 
 pub type Miles = Hundredths where it >= 0
 pub type Dollars = Cents where it >= 0
