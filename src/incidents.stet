@@ -1,5 +1,7 @@
 // Groups tows into incidents, and spends each incident's allowance in time order.
-import ./pricing { Miles, Rates, Shares }
+import ./pricing { Miles, Rates, Shares, is_price_of }
+
+part incidents_proof
 
 pub const window = 48h
 
@@ -34,8 +36,53 @@ pub data Ruling {
 
 pub fn Ruling.remaining(self) -> Miles { @available - @covered }
 
+// Whether `later` is a tow of the same vehicle, for the same fault, within 48 hours of `first`.
+pub spec fn repeats(later: Callout, first: Callout) -> Bool {
+  later.breakdown == first.breakdown and first.time <= later.time and later.time - first.time <= 48h
+}
+
+// The miles that the club covers in the incident that was opened at `first`.
+pub spec fn covered_in(rulings: [Ruling], first: Int) -> Int {
+  rulings.sum(ruling => if ruling.first == first { ruling.covered.units } else { 0 })
+}
+
+// A tow joins every earlier incident that it repeats, so there's at most one. It joins no other.
+pub spec fn is_in_right_incident(ruling: Ruling, earlier: [Ruling]) -> Bool {
+  ruling.first <= earlier.size
+    and (ruling.first == earlier.size or earlier[ruling.first].first == ruling.first)
+    and every at, other in earlier {
+      if other.first == at {
+        (ruling.first == at) == repeats(ruling.callout, other.callout)
+      }
+    }
+}
+
+// A first tow has its plan's whole allowance, and a repeat has what the earlier tows left.
+pub spec fn has_right_allowance(ruling: Ruling, earlier: [Ruling]) -> Bool {
+  if ruling.first >= earlier.size { return ruling.available == ruling.callout.plan.allowance }
+  allowance = earlier[ruling.first].callout.plan.allowance
+  ruling.available.units == allowance.units - covered_in(earlier, ruling.first)
+}
+
+// The allowance is used before the member pays for anything, and the shares add up to the cost.
+pub spec fn is_billed_right(ruling: Ruling, rates: Rates) -> Bool {
+  miles = ruling.callout.miles.units
+  shares = ruling.shares
+  ruling.covered.units == min(miles, ruling.available.units)
+    and is_price_of(shares.cost.units - rates.hookup_fee.units, miles, rates)
+    and is_price_of(shares.member.units, miles - ruling.covered.units, rates)
+    and shares.club.units + shares.member.units == shares.cost.units
+}
+
 // Rules on the callout that comes after `rulings` in time order.
 fn rule_on(callout: Callout, rulings: [Ruling], previous: Size?, rates: Rates) -> Ruling {
+  proved require every other in rulings { other.callout.time <= callout.time }
+  proved require is_previous(rulings, previous, callout.breakdown)
+  claim result.callout == callout
+  claim is_in_right_incident(result, rulings)
+  claim has_right_allowance(result, rulings)
+  claim is_billed_right(result, rates)
+
   var first = rulings.size, available = callout.plan.allowance
   if previous is some(at) {
     latest = rulings[at]
@@ -52,13 +99,68 @@ fn rule_on(callout: Callout, rulings: [Ruling], previous: Size?, rates: Rates) -
   Ruling { callout, first, previous, available, covered, shares }
 }
 
-// Returns a ruling for each callout, in time order.
-pub fn adjudicate(callouts: [Callout], rates: Rates) -> List<Ruling> {
+// `latest` holds the position of each breakdown's last ruling, so no tow has to search for it.
+fn rule_in_order(callouts: [Callout], rates: Rates) -> List<Ruling> {
+  proved require is_in_time_order(callouts)
+  claim result.map(ruling => ruling.callout) == callouts
+  claim every at, ruling in result { is_in_right_incident(ruling, result[..at]) }
+  claim every at, ruling in result { has_right_allowance(ruling, result[..at]) }
+  claim every ruling in result { is_billed_right(ruling, rates) }
+  claim every at, ruling in result {
+    covered_in(result, at) <= ruling.callout.plan.allowance.units
+  }
+
   var rulings = List<Ruling>(), latest = Map<Breakdown, Size>()
-  for at, callout in callouts.sorted() {
-    rulings.push(rule_on(callout, rulings, latest.get(callout.breakdown), rates))
+  for at, callout in callouts {
+    invariant rulings.size == at
+    invariant every i, ruling in rulings { ruling.callout == callouts[i] and ruling.first <= i }
+    invariant every ruling in rulings { latest.has(ruling.callout.breakdown) }
+    invariant every breakdown, i in latest {
+      is_up_to_date(rulings, i) and rulings[i].callout.breakdown == breakdown
+    }
+
+    invariant every i, ruling in rulings { is_in_right_incident(ruling, rulings[..i]) }
+    invariant every i, ruling in rulings { has_right_allowance(ruling, rulings[..i]) }
+    invariant every ruling in rulings { is_billed_right(ruling, rates) }
+    invariant every i, ruling in rulings {
+      covered_in(rulings, i) <= ruling.callout.plan.allowance.units
+    }
+
+    previous = latest.get(callout.breakdown)
+    next = rule_on(callout, rulings, previous, rates)
+    proof new_ruling_is_up_to_date(rulings, next, previous)
+    prove every breakdown, i in latest {
+      if breakdown != callout.breakdown { is_up_to_date(rulings + [next], i) }
+    } by {
+      others_stay_up_to_date(rulings, next, i)
+    }
+
+    rulings.push(next)
     latest[callout.breakdown] = at
   }
 
   rulings
+}
+
+// Returns a ruling for each callout, in time order.
+pub fn adjudicate(callouts: [Callout], rates: Rates) -> List<Ruling> {
+  claim is_permutation(result.map(ruling => ruling.callout), callouts)
+  claim every at in 1..result.size { result[at - 1].callout.time <= result[at].callout.time }
+  claim every at, ruling in result { is_in_right_incident(ruling, result[..at]) }
+  claim every at, ruling in result { has_right_allowance(ruling, result[..at]) }
+  claim every ruling in result { is_billed_right(ruling, rates) }
+
+  // However many tows an incident has, the club never covers more than one allowance.
+  claim every at, ruling in result {
+    covered_in(result, at) <= ruling.callout.plan.allowance.units
+  }
+
+  rule_in_order(callouts.sorted(), rates)
+}
+
+pub proof fn shuffling_changes_nothing(a: [Callout], b: [Callout], rates: Rates) {
+  require is_permutation(a, b)
+
+  claim adjudicate(a, rates) == adjudicate(b, rates)
+  prove identical(a.sorted(), b.sorted())
 }
