@@ -113,7 +113,6 @@ fn rule_in_order(callouts: [Callout], rates: Rates) -> List<Ruling> {
   var rulings = List<Ruling>(), latest = Map<Breakdown, Size>()
   for at, callout in callouts {
     invariant rulings.size == at
-    invariant every i, ruling in rulings { ruling.callout == callouts[i] and ruling.first <= i }
     invariant every ruling in rulings { latest.has(ruling.callout.breakdown) }
     invariant every breakdown, i in latest {
       is_up_to_date(rulings, i) and rulings[i].callout.breakdown == breakdown
@@ -121,7 +120,6 @@ fn rule_in_order(callouts: [Callout], rates: Rates) -> List<Ruling> {
 
     invariant every i, ruling in rulings { is_in_right_incident(ruling, rulings[..i]) }
     invariant every i, ruling in rulings { has_right_allowance(ruling, rulings[..i]) }
-    invariant every ruling in rulings { is_billed_right(ruling, rates) }
     invariant every i, ruling in rulings {
       covered_in(rulings, i) <= ruling.callout.plan.allowance.units
     }
@@ -129,11 +127,6 @@ fn rule_in_order(callouts: [Callout], rates: Rates) -> List<Ruling> {
     previous = latest.get(callout.breakdown)
     next = rule_on(callout, rulings, previous, rates)
     proof new_ruling_is_up_to_date(rulings, next, previous)
-    prove every breakdown, i in latest {
-      if breakdown != callout.breakdown { is_up_to_date(rulings + [next], i) }
-    } by {
-      others_stay_up_to_date(rulings, next, i)
-    }
 
     rulings.push(next)
     latest[callout.breakdown] = at

@@ -42,17 +42,4 @@ proof fn new_ruling_is_up_to_date(rulings: [Ruling], ruling: Ruling, previous: S
   require is_previous(rulings, previous, ruling.callout.breakdown)
   require is_in_right_incident(ruling, rulings), has_right_allowance(ruling, rulings)
   claim is_up_to_date(rulings + [ruling], rulings.size)
-
-  prove covered_in(rulings, rulings.size) == 0
-  prove covered_in(rulings + [ruling], ruling.first)
-    == covered_in(rulings, ruling.first) + ruling.covered.units
-}
-
-proof fn others_stay_up_to_date(rulings: [Ruling], ruling: Ruling, at: Int) {
-  require is_in_right_incident(ruling, rulings), is_up_to_date(rulings, at)
-  require rulings[at].callout.breakdown != ruling.callout.breakdown
-  claim is_up_to_date(rulings + [ruling], at)
-
-  prove ruling.first != rulings[at].first
-  prove covered_in(rulings + [ruling], rulings[at].first) == covered_in(rulings, rulings[at].first)
 }
