@@ -1,0 +1,45 @@
+fn problems(text: Str) -> List<Text> {
+  _ = read_club(text) catch e { return e.problems.map(p => "{p.line else 0}: {p.message}") }
+  []
+}
+
+test "rates and plans are read, however they're spaced" {
+  club = read_club(
+    "\u{feff}# 2027\r\n\r\nPlan  Plus RV=100\r\n Rate Per Mile = 4.5\r\nhookup fee = 65\r\nplan None = 0"
+  )
+  expect club.rates == Rates { hookup_fee: 65, per_mile: 4.50 }
+  expect club.plans.size == 2
+  expect club.plans["plus rv"] == Plan { name: "Plus RV", allowance: 100 }
+  expect club.plans["none"] == Plan { name: "None", allowance: 0 }
+}
+
+test "nothing has a default" {
+  expect problems("") == [
+    "0: hookup fee isn't set",
+    "0: rate per mile isn't set",
+    "0: there's no plan, such as: plan Basic = 5",
+  ]
+}
+
+test "every bad line is reported, once" {
+  text = """
+    hookup fee = -1
+    rate per mile = 4.505
+    plan Basic = five
+    plan BASIC = 6
+    rate per mile = 4
+    plan = 3
+    discount = 3
+    plan Plus 100
+    """
+  expect problems(text) == [
+    `1: hookup fee "-1" should be a number such as 12.50, with no sign`,
+    `2: rate per mile "4.505" has more than two decimal places`,
+    `3: plan Basic "five" should be a number such as 12.50, with no sign`,
+    "4: plan BASIC is already set on line 3",
+    "5: rate per mile is already set on line 2",
+    `6: "plan" isn't hookup fee, rate per mile or plan NAME`,
+    `7: "discount" isn't hookup fee, rate per mile or plan NAME`,
+    "8: expected a setting, such as: rate per mile = 4.50",
+  ]
+}
