@@ -1,0 +1,133 @@
+// Reads callouts from CSV. Columns are found by name, and any others are ignored.
+import csv
+import time
+import unicode
+import ./incidents { Breakdown, Callout }
+import ./input { BadFile, BadRecord, Problem, name_key, read_amount }
+import ./pricing { Hundredths }
+import ./rates_file { Club }
+
+type Column = id | member | plan | vehicle | fault | time | miles
+
+// `positions` has a place in the row for every column.
+type Header { width: Size, positions: Map<Column, Size> }
+
+fn read_header(cells: [Text]) -> Header {
+  names = cells.map(cell => name_key(cell))
+  var positions = Map<Column, Size>(), mistakes = List<Text>()
+  for column in Column.all {
+    if names.find_where(name => name == column.name) is some(at) {
+      positions[column] = at
+      if names.count(name => name == column.name) > 1 { mistakes.push("repeats {column.name}") }
+    } else {
+      mistakes.push("lacks {column.name}")
+    }
+  }
+
+  if not mistakes.is_empty() {
+    fail BadRecord { message: "the header {mistakes.join(", ")}" }
+  }
+
+  Header { width: cells.size, positions }
+}
+
+fn Header.cell(self, row: [Text], column: Column) -> Text {
+  text = unicode.trim(row[@positions[column]])
+  if text.chars.all(c => c.is_space() or unicode.is_default_ignorable(c)) {
+    fail BadRecord { message: "{column.name} is blank" }
+  }
+
+  if text.chars.any(c => c.is_unsafe_to_print()) {
+    fail BadRecord { message: "{column.name} has a line break or a control character" }
+  }
+
+  text
+}
+
+// A plate is the same plate with or without its spaces and dashes.
+fn read_vehicle(text: Str) -> Text {
+  var plate = ""
+  for c in name_key(text).chars {
+    if c != ' ' and unicode.category(c) is not :dash_punctuation { plate.push_char(c) }
+  }
+
+  if plate.is_empty() { fail BadRecord { message: "vehicle is blank" } }
+  unicode.upper(plate)
+}
+
+// An offset is required, since 48 hours on a local clock can be 47 or 49 real ones.
+fn read_time(text: Str) -> Moment {
+  time.parse(text) else fail BadRecord {
+    message: "time \"{text}\" should be a real time with an offset, such as 2027-01-04T09:30:00-05:00",
+  }
+}
+
+// `id_lines` has the line of each id so far. A bad record adds its id too, so that one run finds
+// both it and its duplicate.
+fn read_callout(
+  row: [Text],
+  line: Int,
+  header: Header,
+  club: Club,
+  edit id_lines: Map<Text, Int>,
+) -> Callout {
+  if row.size != header.width {
+    fail BadRecord { message: "expected {header.width} cells, but found {row.size}" }
+  }
+
+  id = header.cell(row, :id)
+  if id_lines.get(id) is some(earlier) {
+    fail BadRecord { message: "id \"{id}\" is already used on line {earlier}" }
+  }
+
+  id_lines[id] = line
+  member = header.cell(row, :member)
+  plan_name = header.cell(row, :plan)
+  plan = club.plans.get(name_key(plan_name))
+    else fail BadRecord { message: "plan \"{plan_name}\" isn't in the rates file" }
+
+  vehicle = read_vehicle(header.cell(row, :vehicle))
+  fault = name_key(header.cell(row, :fault))
+  towed_at = read_time(header.cell(row, :time))
+  miles = read_amount<Hundredths>("miles", header.cell(row, :miles))
+  if club.rates.cost(miles) is none {
+    fail BadRecord { message: "the cost of {miles} miles is too large to count" }
+  }
+
+  Callout { time: towed_at, id, member, plan, breakdown: Breakdown { vehicle, fault }, miles }
+}
+
+// Moves to the next row that isn't blank. Spreadsheets write an empty row as a line of commas.
+fn next_row(edit reader: csv.Reader) -> Bool {
+  while reader.next() {
+    if not reader.row.all(cell => cell.is_blank()) { return true }
+  }
+
+  false
+}
+
+// Returns every callout or fails. Skipping a bad one could give its repeat a fresh allowance.
+pub fn read_callouts(text: Str, club: Club) -> List<Callout> {
+  var reader = csv.reader(text, ',')
+  var callouts = List<Callout>(), problems = List<Problem>(), id_lines = Map<Text, Int>()
+  {
+    if not next_row(edit reader) { fail BadRecord { message: "there's no header row" } }
+    header = read_header(reader.row)
+    while next_row(edit reader) {
+      callouts.push(read_callout(reader.row, reader.line, header, club, edit id_lines)) catch e {
+        problems.push(Problem { line: reader.line, message: e.message })
+      }
+    }
+  } catch e {
+    problems.push(match e {
+      BadRecord(bad) => Problem { line: reader.line, message: bad.message }
+      csv.ParseError(bad) => Problem {
+        line: bad.line,
+        message: "{bad.kind.message()}, so the rest wasn't checked",
+      }
+    })
+  }
+
+  if not problems.is_empty() { fail BadFile { problems } }
+  callouts
+}

@@ -1,0 +1,78 @@
+import ./incidents { Plan }
+import ./rates_file { read_club }
+
+const columns = "id,member,plan,vehicle,fault,time,miles"
+
+fn read_all(text: Str) -> List<Callout> {
+  read_callouts(text, read_club("hookup fee = 65\nrate per mile = 4.50\nplan Basic = 5"))
+}
+
+fn problems(text: Str) -> List<Text> {
+  _ = read_all(text) catch e { return e.problems.map(p => "{p.line else 0}: {p.message}") }
+  []
+}
+
+test "columns are found by name in a spreadsheet's export" {
+  text = "\u{feff}Miles,Time,Note,Fault,Vehicle,Plan,Member, ID\r\n,,,,,,,\r\n"
+    + "12.5,1970-01-01 01:00:00-05:00,\"two\nlines\",Flat  Tire,abc-123,BASIC,\"Lee, Ann\", C1\r\n"
+  expect read_all(text) == [
+    Callout {
+      time: Moment.epoch() + 6h,
+      id: "C1",
+      member: "Lee, Ann",
+      plan: Plan { name: "Basic", allowance: 5 },
+      breakdown: Breakdown { vehicle: "ABC123", fault: "flat tire" },
+      miles: 12.5,
+    },
+  ]
+}
+
+test "a plate's spelling doesn't make it another vehicle" {
+  expect read_vehicle(each("ABC123", "abc 123", "A-B-C\u{a0}123", "ABC\u{2013}123\u{200b}"))
+    == "ABC123"
+}
+
+test "a header is required, and callouts aren't" {
+  expect read_all(columns) == []
+  expect problems("") == ["1: there's no header row"]
+  expect problems("id,member,vehicle,fault,time,miles,Miles\nx")
+    == ["1: the header lacks plan, repeats miles"]
+}
+
+test "every bad record is reported with its line" {
+  text = """
+    {columns}
+    a,Ann,Basic,V1,belt,2027-01-04T09:30:00Z,-3
+    a,Ann,Basic,V1,belt,2027-01-04T09:30:00Z,3
+    b,Ann,Gold,V1,belt,2027-01-04T09:30:00Z,3
+
+    c, ,Basic,V1,belt,2027-01-04T09:30:00Z,3
+    d,Ann,Basic,--,belt,2027-01-04T09:30:00Z,3
+    e,Ann,Basic,V1,\u{200b},2027-01-04T09:30:00Z,3
+    f,Ann,Basic,V1,belt,2027-01-04T09:30:00,3
+    g,Ann,Basic,V1,belt,2027-02-29T09:30:00Z,3
+    h,"Ann\nLee",Basic,V1,belt,2027-01-04T09:30:00Z,3
+    i,Ann,Basic,V1,belt,2027-01-04T09:30:00Z,1,200
+    j,Ann
+    k,Ann,Basic,V1,belt,2027-01-04T09:30:00Z,90000000000000000
+    good,Ann,Basic,V1,belt,2027-01-04T09:30:00Z,3
+    l,"Ann,Basic,V1,belt,2027-01-04T09:30:00Z,3
+    m,Ann
+    """
+  advice = "should be a real time with an offset, such as 2027-01-04T09:30:00-05:00"
+  expect problems(text) == [
+    `2: miles "-3" should be a number such as 12.50, with no sign`,
+    `3: id "a" is already used on line 2`,
+    `4: plan "Gold" isn't in the rates file`,
+    "6: member is blank",
+    "7: vehicle is blank",
+    "8: fault is blank",
+    "9: time \"2027-01-04T09:30:00\" {advice}",
+    "10: time \"2027-02-29T09:30:00Z\" {advice}",
+    "11: member has a line break or a control character",
+    "13: expected 7 cells, but found 8",
+    "14: expected 7 cells, but found 2",
+    "15: the cost of 90000000000000000.00 miles is too large to count",
+    "17: a quote isn't closed, so the rest wasn't checked",
+  ]
+}
