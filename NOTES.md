@@ -9,6 +9,8 @@
   is owed by the member who called for that tow.
 - **Can an incident span two files?** A run knows only the file that it's given. A repeat whose first
   tow is in another file would get a fresh allowance, so a file has to hold whole incidents.
+- **Does the club have a list of faults?** We take any words, so "battery" and "dead battery" are
+  different faults, and each gets its own allowance.
 
 ## What must always hold
 1. A repeat tow never gets a fresh allowance. All the tows of an incident together get no more than
@@ -20,3 +22,17 @@
    neither is negative.
 5. Shuffling the callouts changes nobody's bill.
 6. Nobody is billed from a file with a bad record, since that record could be another's first tow.
+
+## Other rules
+- Faults, plans, column names and settings match whatever their case, extra spaces or invisible
+  characters. Vehicles also ignore all spaces and dashes, so `abc-123` is `ABC 123`. A statement
+  shows the vehicle and the fault in the form that was compared.
+- Tows at the same instant are taken in the order of their ids, compared as text, so `C10` comes
+  before `C9`. Ids are case-sensitive. Two records that differ only in id are billed as two tows.
+- Times are compared to the microsecond, and aren't checked against today's date.
+- A tow of 0 miles costs the hookup fee, and can open an incident.
+- Blank rows are skipped, and spaces around a cell are dropped. A blank cell, or one with a line
+  break or a control character, makes a bad record, unless its column is ignored.
+- Both prices and at least one plan have to be set, and nothing may be set twice.
+- Only the first mistake in each record is reported. A bad header or broken CSV quoting ends the
+  checking there, and callouts aren't checked until the rates are good.
