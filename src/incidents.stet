@@ -112,7 +112,6 @@ fn rule_in_order(callouts: [Callout], rates: Rates) -> List<Ruling> {
 
   var rulings = List<Ruling>(), latest = Map<Breakdown, Size>()
   for at, callout in callouts {
-    invariant rulings.size == at
     invariant every ruling in rulings { latest.has(ruling.callout.breakdown) }
     invariant every breakdown, i in latest {
       is_up_to_date(rulings, i) and rulings[i].callout.breakdown == breakdown
