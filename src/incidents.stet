@@ -57,6 +57,32 @@ pub spec fn is_in_right_incident(ruling: Ruling, earlier: [Ruling]) -> Bool {
     }
 }
 
+// Whether `previous` is the last of the `earlier` tows with this breakdown, or none if none has it.
+pub spec fn is_last_tow(previous: Size?, breakdown: Breakdown, earlier: [Ruling]) -> Bool {
+  match previous {
+    some(at) => at < earlier.size
+      and earlier[at].callout.breakdown == breakdown
+      and every i, other in earlier { i <= at or other.callout.breakdown != breakdown }
+    none => every other in earlier { other.callout.breakdown != breakdown }
+  }
+}
+
+// A statement explains a new incident by naming the first tow of `previous`'s incident. That tow
+// opened the last incident with this breakdown, and did so over 48 hours before.
+pub spec fn has_right_reason(ruling: Ruling, earlier: [Ruling]) -> Bool {
+  if not is_last_tow(ruling.previous, ruling.callout.breakdown, earlier) { return false }
+  previous = ruling.previous else return ruling.first == earlier.size
+  opener = earlier[previous].first
+  if ruling.first != earlier.size { return ruling.first == opener }
+  opener <= previous
+    and earlier[opener].first == opener
+    and earlier[opener].callout.breakdown == ruling.callout.breakdown
+    and ruling.callout.time - earlier[opener].callout.time > 48h
+    and every at, other in earlier {
+      if other.first == at and other.callout.breakdown == ruling.callout.breakdown { at <= opener }
+    }
+}
+
 // A first tow has its plan's whole allowance, and a repeat has what the earlier tows left.
 pub spec fn has_right_allowance(ruling: Ruling, earlier: [Ruling]) -> Bool {
   if ruling.first >= earlier.size { return ruling.available == ruling.callout.plan.allowance }
@@ -78,8 +104,10 @@ pub spec fn is_billed_right(ruling: Ruling, rates: Rates) -> Bool {
 fn rule_on(callout: Callout, rulings: [Ruling], previous: Size?, rates: Rates) -> Ruling {
   proved require every other in rulings { other.callout.time <= callout.time }
   proved require is_previous(rulings, previous, callout.breakdown)
+  proved require is_last_tow(previous, callout.breakdown, rulings)
   claim result.callout == callout
   claim is_in_right_incident(result, rulings)
+  claim has_right_reason(result, rulings)
   claim has_right_allowance(result, rulings)
   claim is_billed_right(result, rates)
 
@@ -104,6 +132,7 @@ fn rule_in_order(callouts: [Callout], rates: Rates) -> List<Ruling> {
   proved require is_in_time_order(callouts)
   claim result.map(ruling => ruling.callout) == callouts
   claim every at, ruling in result { is_in_right_incident(ruling, result[..at]) }
+  claim every at, ruling in result { has_right_reason(ruling, result[..at]) }
   claim every at, ruling in result { has_right_allowance(ruling, result[..at]) }
   claim every ruling in result { is_billed_right(ruling, rates) }
   claim every at, ruling in result {
@@ -117,7 +146,9 @@ fn rule_in_order(callouts: [Callout], rates: Rates) -> List<Ruling> {
       is_up_to_date(rulings, i) and rulings[i].callout.breakdown == breakdown
     }
 
+    invariant every breakdown, i in latest { is_last_tow(i, breakdown, rulings) }
     invariant every i, ruling in rulings { is_in_right_incident(ruling, rulings[..i]) }
+    invariant every i, ruling in rulings { has_right_reason(ruling, rulings[..i]) }
     invariant every i, ruling in rulings { has_right_allowance(ruling, rulings[..i]) }
     invariant every i, ruling in rulings {
       covered_in(rulings, i) <= ruling.callout.plan.allowance.units
@@ -139,6 +170,7 @@ pub fn adjudicate(callouts: [Callout], rates: Rates) -> List<Ruling> {
   claim is_permutation(result.map(ruling => ruling.callout), callouts)
   claim every at in 1..result.size { result[at - 1].callout.time <= result[at].callout.time }
   claim every at, ruling in result { is_in_right_incident(ruling, result[..at]) }
+  claim every at, ruling in result { has_right_reason(ruling, result[..at]) }
   claim every at, ruling in result { has_right_allowance(ruling, result[..at]) }
   claim every ruling in result { is_billed_right(ruling, rates) }
 

@@ -21,7 +21,7 @@ spec fn is_up_to_date(rulings: [Ruling], at: Int) -> Bool {
       if other.first == i
           and i != latest.first
           and other.callout.breakdown == latest.callout.breakdown {
-        opener.callout.time - other.callout.time > 48h
+        i < latest.first and opener.callout.time - other.callout.time > 48h
       }
     }
 }

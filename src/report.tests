@@ -42,3 +42,12 @@ test "a first tow, its repeat and a later incident each give their reasons" {
     "  The club pays the $65.00 hookup fee and for 5 miles, and the member for 15 miles, at $4.50 a mile.",
   ]
 }
+
+test "a new incident's reason names the last one with its own vehicle and fault" {
+  tire = Callout { ..tow("tire", 99h, 1), breakdown: Breakdown { vehicle: "V1", fault: "tire" } }
+  rulings = adjudicate([tow("a", 0h, 1), tow("b", 50h, 1), tire, tow("c", 100h, 1)], rates)
+  expect incident_reason(rulings, 2)
+    == "New incident: no earlier tow of this vehicle for this fault."
+  expect incident_reason(rulings, 3)
+    == "New incident: over 48 hours since b opened the last one, at 1970-01-03T02:00:00Z."
+}
