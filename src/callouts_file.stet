@@ -44,13 +44,19 @@ fn Header.cell(self, row: [Text], column: Column) -> Text {
   text
 }
 
+// Unicode files four of its dashes under other categories: the swung dash and three minus signs.
+fn is_dash(c: Char) -> Bool {
+  unicode.category(c) is :dash_punctuation or c is '\u{2053}' | '\u{207b}' | '\u{208b}' | '\u{2212}'
+}
+
 // A plate is the same plate with or without its spaces and dashes.
 fn read_vehicle(text: Str) -> Text {
-  var plate = ""
-  for c in name_key(text).chars {
-    if c != ' ' and unicode.category(c) is not :dash_punctuation { plate.push_char(c) }
+  var joined = ""
+  for c in text.chars {
+    if not c.is_space() and not is_dash(c) { joined.push_char(c) }
   }
 
+  plate = name_key(joined)
   if plate.is_empty() { fail BadRecord { message: "vehicle is blank" } }
   unicode.upper(plate)
 }

@@ -1,5 +1,7 @@
+import random
 import ./incidents { Plan }
 import ./rates_file { read_club }
+import ./spellings { respell_name, respell_plate }
 
 const columns = "id,member,plan,vehicle,fault,time,miles"
 
@@ -30,6 +32,68 @@ test "columns are found by name in a spreadsheet's export" {
 test "a plate's spelling doesn't make it another vehicle" {
   expect read_vehicle(each("ABC123", "abc 123", "A-B-C\u{a0}123", "ABC\u{2013}123\u{200b}"))
     == "ABC123"
+}
+
+test "a minus sign is a dash, and a dash doesn't come between a letter and its accent" {
+  expect read_vehicle("ABC\u{2212}123") == "ABC123"
+  expect read_vehicle("e-\u{301}1") == "É1"
+}
+
+fn chars_with(property: Str) -> List<Char> {
+  ranges = unicode.property_ranges(property) else panic("{property} is a Unicode property")
+  var chars = List<Char>()
+  for range in ranges.chunks(2) {
+    for code in range[0]..=range[1] { chars.push(Char.of(u32(code)) else continue) }
+  }
+
+  chars
+}
+
+test "every space, dash and invisible character in Unicode is ignored in a plate" {
+  for c in chars_with(each("White_Space", "Dash", "Default_Ignorable_Code_Point")) {
+    expect read_vehicle("{c}A{c}1{c}") == "A1"
+  }
+}
+
+test "no other sign or digit is ignored in a plate, and none at all in a fault" {
+  dashes = chars_with("Dash")
+  for c in chars_with(each("Punctuation", "Symbol", "Number")) {
+    expect (read_vehicle("A{c}1") == "A1") == dashes.has(c)
+    expect name_key("a{c}1") is not "a1" | "a 1"
+  }
+}
+
+fn breakdown_of(vehicle: Str, fault: Str) -> Breakdown {
+  read_all("{columns}\nC1,Ann,Basic,{vehicle},{fault},2027-01-04T09:30:00Z,3")[0].breakdown
+}
+
+// Each is in the form that's compared, so two different strings of them are two different names.
+const plate_letters = "ABCDEFGHIJKLMNOPQRSTUVWXYZ0123456789ÉЖΣ./"
+const fault_letters = "abcdefghijklmnopqrstuvwxyz0123456789éжσ./-"
+
+fn random_word(letters: Str, edit rng: random.Rng) -> Text {
+  chars = letters.char_list()
+  var word = ""
+  for _ in 0..=rng.below(20) { word.push_char(chars[rng.below(chars.size)]) }
+  word
+}
+
+// Getting back the very name that was drawn shows both that its spellings match each other, and
+// that they match no spelling of another name.
+test "any spelling of a plate or a fault is read as that one, and as no other" (seed: u32) {
+  var rng = random.new(seed)
+  vehicle = random_word(plate_letters, edit rng)
+  fault = List.filled_by(1 + rng.below(4), _ => random_word(fault_letters, edit rng)).join(" ")
+  for _ in 0..5 {
+    spelled = (respell_plate(vehicle, edit rng), respell_name(fault, edit rng))
+    expect breakdown_of(spelled.0, spelled.1) == Breakdown { vehicle, fault }
+  }
+}
+
+test "names that are only alike don't match" {
+  plate = each("B0A1", "BOAI", "OBA1", "BOA01", "BOOA1", "BÖA1", "BO\u{410}1")
+  expect read_vehicle(plate) != read_vehicle("BOA1")
+  expect name_key(each("flattire", "flat-tire", "tire flat", "flat tires")) != name_key("flat tire")
 }
 
 test "a header is required, and callouts aren't" {

@@ -1,0 +1,61 @@
+// Spells one name in the many ways that a clerk or a spreadsheet might. It uses none of the code
+// that matches names, so that the two can't share a mistake.
+import random { Rng }
+
+const spaces: List<Text> = [" ", "  ", "\u{a0}", "\u{2009}", "\u{3000}", " \u{200b} "]
+
+const invisibles: List<Text> = [
+  "\u{ad}",
+  "\u{200b}",
+  "\u{200d}",
+  "\u{2060}",
+  "\u{fe0f}",
+  "\u{feff}",
+]
+
+const dashes: List<Text> = [
+  "-",
+  "--",
+  " - ",
+  "\u{2011}",
+  "\u{2013}",
+  "\u{2014}",
+  "\u{2212}",
+  "\u{ff0d}",
+]
+
+fn one_of(choices: [Text], edit rng: Rng) -> Text { choices[rng.below(choices.size)] }
+
+fn sometimes(choices: [Text], edit rng: Rng) -> Text {
+  if rng.below(4) == 0 { one_of(choices, edit rng) } else { "" }
+}
+
+fn forms_of(c: Char) -> List<Text> {
+  match c {
+    ' ' => spaces
+    'a'..='z' | 'A'..='Z' => ["{c}".lower_ascii(), "{c}".upper_ascii()]
+    'é' | 'É' => ["é", "É", "e\u{301}", "E\u{301}", "e\u{200b}\u{301}"]
+    'ж' | 'Ж' => ["ж", "Ж"]
+    'σ' | 'Σ' => ["σ", "ς", "Σ"]
+    else => ["{c}"]
+  }
+}
+
+// Changes the case, the spacing and how accents are typed, and adds invisible characters.
+pub fn respell_name(name: Str, edit rng: Rng) -> Text {
+  var spelled = sometimes(spaces, edit rng)
+  for c in name.chars {
+    spelled.add(sometimes(invisibles, edit rng))
+    spelled.add(one_of(forms_of(c), edit rng))
+  }
+
+  spelled.add(sometimes(spaces, edit rng))
+  spelled + sometimes(invisibles, edit rng)
+}
+
+// Also puts spaces and dashes anywhere.
+pub fn respell_plate(plate: Str, edit rng: Rng) -> Text {
+  var spelled = sometimes(dashes, edit rng)
+  for c in plate.chars { spelled.add("{c}{sometimes(spaces + dashes, edit rng)}") }
+  respell_name(spelled, edit rng)
+}
