@@ -7,12 +7,19 @@ import ./input { BadFile, BadRecord, Problem, name_key, read_amount }
 import ./pricing { Hundredths }
 import ./rates_file { Club }
 
+part callouts_file_spec
+
 type Column = id | member | plan | vehicle | fault | time | miles
 
 // `positions` has a place in the row for every column.
 type Header { width: Size, positions: Map<Column, Size> }
 
 fn read_header(cells: [Text]) -> Header {
+  claim if succeeds { result.width == cells.size }
+  claim if succeeds {
+    every column, at in result.positions { at < cells.size and is_heading_of(column, cells[at]) }
+  }
+
   names = cells.map(cell => name_key(cell))
   var positions = Map<Column, Size>(), mistakes = List<Text>()
   for column in Column.all {
@@ -77,6 +84,21 @@ fn read_callout(
   club: Club,
   edit id_lines: Map<Text, Int>,
 ) -> Callout {
+  claim if succeeds { row.size == header.width }
+  claim if succeeds {
+    every column: Column {
+      header.positions.get(column) is some(at)
+        and at < row.size
+        and has_value(result, column, row[at], club)
+    }
+  }
+
+  claim if succeeds {
+    not (old id_lines).has(result.id) and id_lines.has(result.id)
+  }
+
+  claim every used, _ in old id_lines { id_lines.has(used) }
+
   if row.size != header.width {
     fail BadRecord { message: "expected {header.width} cells, but found {row.size}" }
   }
@@ -105,7 +127,18 @@ fn read_callout(
 
 // Moves to the next row that isn't blank. Spreadsheets write an empty row as a line of commas.
 fn next_row(edit reader: csv.Reader) -> Bool {
+  proved require reads_commas(reader)
+  claim reads_commas(reader)
+  spec unread = filled_rows((old reader).remaining())
+  claim if succeeds { result == (unread.size > 0) }
+  claim if succeeds and result {
+    has_cells(reader.row, unread[0]) and filled_rows(reader.remaining()) == unread[1..]
+  }
+
   while reader.next() {
+    invariant reads_commas(reader)
+    invariant filled_rows(reader.remaining()) == unread
+
     if not reader.row.all(cell => cell.is_blank()) { return true }
   }
 
@@ -114,12 +147,39 @@ fn next_row(edit reader: csv.Reader) -> Bool {
 
 // Returns every callout or fails. Skipping a bad one could give its repeat a fresh allowance.
 pub fn read_callouts(text: Str, club: Club) -> List<Callout> {
+  spec rows = filled_rows(csv.without_bom(text, true))
+  claim if succeeds { result.size == rows.size - 1 }
+  claim if succeeds {
+    every at, callout in result { is_read_from(callout, rows[at + 1], rows[0], club) }
+  }
+
+  // No tow is billed twice under one id.
+  claim if succeeds {
+    every at, callout in result {
+      every i in 0..at { result[i].id != callout.id }
+    }
+  }
+
   var reader = csv.reader(text, ',')
   var callouts = List<Callout>(), problems = List<Problem>(), id_lines = Map<Text, Int>()
   {
     if not next_row(edit reader) { fail BadRecord { message: "there's no header row" } }
     header = read_header(reader.row)
+    spec var done = 1
     while next_row(edit reader) {
+      invariant reads_commas(reader)
+      invariant 1 <= done <= rows.size and filled_rows(reader.remaining()) == rows[done..]
+      invariant callouts.size + problems.size == done - 1
+      invariant if problems.is_empty() {
+        every at, callout in callouts { is_read_from(callout, rows[at + 1], rows[0], club) }
+      }
+
+      invariant every callout in callouts { id_lines.has(callout.id) }
+      invariant every at, callout in callouts {
+        every i in 0..at { callouts[i].id != callout.id }
+      }
+
+      spec done += 1
       callouts.push(read_callout(reader.row, reader.line, header, club, edit id_lines)) catch e {
         problems.push(Problem { line: reader.line, message: e.message })
       }

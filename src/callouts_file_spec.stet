@@ -1,0 +1,57 @@
+// Says what it means for callouts to be a file's rows. A proof sees a cell as its bytes.
+part of callouts_file
+
+spec fn is_blank_row(cells: [List<u8>]) -> Bool {
+  every cell in cells {
+    every code in utf8_chars(cell) { is_blank_char(code) }
+  }
+}
+
+// The rows of `text` as the CSV standard defines them, without the blank ones.
+spec fn filled_rows(text: [u8]) -> List<List<List<u8>>> {
+  csv.table_of(text, ',').filter(row => not is_blank_row(row))
+}
+
+spec fn has_cells(row: [Text], cells: [List<u8>]) -> Bool {
+  row.size == cells.size and every at, cell in row { cell.bytes == cells[at] }
+}
+
+spec fn reads_commas(reader: csv.Reader) -> Bool {
+  reader.separator_byte() == ',' and not reader.is_exact()
+}
+
+// Whether a Str can hold these bytes.
+spec fn is_text(bytes: [u8]) -> Bool { is_utf8(bytes) and bytes.size <= 1 << 48 }
+
+spec fn is_heading_of(column: Column, heading: [u8]) -> Bool {
+  is_text(heading) and name_key(heading) returns _ and name_key(heading) == column.name
+}
+
+// Whether the callout's value for this column is the one that's written in `cell`.
+spec fn has_value(callout: Callout, column: Column, cell: [u8], club: Club) -> Bool {
+  if not (is_text(cell) and unicode.trim(cell) returns _) { return false }
+  text = unicode.trim(cell)
+  match column {
+    :id => callout.id == text
+    :member => callout.member == text
+    :plan => name_key(text) returns _ and club.plans.get(name_key(text)) == callout.plan
+    :vehicle => read_vehicle(text) returns plate and callout.breakdown.vehicle == plate
+    :fault => name_key(text) returns _ and callout.breakdown.fault == name_key(text)
+    :time => time.parse(text) returns _ and time.parse(text) == callout.time
+    :miles => Hundredths.read(text) returns _ and Hundredths.read(text) == callout.miles
+  }
+}
+
+// Each of the callout's values comes from this row's cell under the heading for that value.
+spec fn is_read_from(
+  callout: Callout,
+  cells: [List<u8>],
+  headings: [List<u8>],
+  club: Club,
+) -> Bool {
+  cells.size == headings.size and every column: Column {
+    any at, heading in headings {
+      is_heading_of(column, heading) and has_value(callout, column, cells[at], club)
+    }
+  }
+}
