@@ -140,3 +140,107 @@ test "every bad record is reported with its line" {
     "17: a quote isn't closed, so the rest wasn't checked",
   ]
 }
+
+type Flaw = blank(Column) | control(Column) | bad_plan | bad_time | bad_miles | short | long
+type Row = good | twice | blank | flawed(Flaw)
+
+// Writes a row's cells in the given order, with an ignored note among them.
+fn row_text(cells: [Text], order: [Int], edit rng: random.Rng) -> Text {
+  order
+    .map(at => {
+      cell = cells[at]
+      needs_quotes = cell.has(',') or cell.has('"') or cell.has('\n')
+      if needs_quotes or rng.below(4) == 0 { `"` + cell.replace(`"`, `""`) + `"` } else { cell }
+    })
+    .join(",")
+}
+
+fn add_flaw(edit cells: List<Text>, edit order: List<Int>, flaw: Flaw) {
+  match flaw {
+    :blank(column) => cells[Int(column)] = ""
+    :control(column) => cells[Int(column)].add("\u{1b}")
+    :bad_plan => cells[Int(Column.plan)] = "Gold"
+    :bad_time => cells[Int(Column.time)] = "noon"
+    :bad_miles => cells[Int(Column.miles)] = "-1"
+    :short => order.truncate(order.size - 1)
+    :long => order.push(0)
+  }
+}
+
+// A file, with the callouts in its good rows and the lines that its bad rows start on.
+data Written { text: Text, callouts: List<Callout> = [], bad_lines: List<Int> = [] }
+
+fn write_rows(rows: [Row], seed: u32) -> Written {
+  var rng = random.new(seed), order = List.filled_by(8, at => Int(at))
+  rng.shuffle(edit order)
+  headings = "{columns},note".split(',').map(name => Text(name))
+  var file = Written { text: ["", "\u{feff}"][rng.below(2)] + row_text(headings, order, edit rng) }
+  for n, row in rows {
+    file.text.add(["\n", "\r\n"][rng.below(2)])
+    line = file.text.count("\n") + 1
+    if row is :blank {
+      file.text.add(["", " ", ",,,,,,,", `"", `][rng.below(4)])
+      continue
+    }
+
+    // There are few values, so that rows often differ only in their ids.
+    callout = Callout {
+      time: Moment.epoch() + 1h * rng.below(2),
+      id: ["C", "#", "id"][rng.below(3)] + "{n}",
+      member: ["Ann", `Lee, "Bo"`][rng.below(2)],
+      plan: Plan { name: "Basic", allowance: 5 },
+      breakdown: Breakdown { vehicle: "V1", fault: "belt" },
+      miles: Hundredths.units(725 * rng.below(2)),
+    }
+
+    note = ["", "two\nlines", "a, b"][rng.below(3)]
+    var cells: List<Text> = [
+      callout.id,
+      callout.member,
+      "Basic",
+      "V1",
+      "belt",
+      "{callout.time}",
+      "{callout.miles}",
+      note,
+    ]
+    var row_order = copy order
+    if row is :flawed(flaw) {
+      add_flaw(edit cells, edit row_order, flaw)
+      file.bad_lines.push(line)
+    } else {
+      file.callouts.push(callout)
+    }
+
+    file.text.add(row_text(cells, row_order, edit rng))
+    if row is :twice {
+      file.bad_lines.push(line + note.count("\n") + 1)
+      file.text.add("\n{row_text(cells, order, edit rng)}")
+    }
+  }
+
+  file.text.add(["", "\n"][rng.below(2)])
+  file
+}
+
+fn refused_lines(text: Str) -> List<Int> {
+  _ = read_all(text) catch e { return e.problems.map(problem => problem.line else 0) }
+  []
+}
+
+test "a file of good rows is accepted, however it's laid out" (blanks: List<Bool>, seed: u32) {
+  file = write_rows(blanks.map(is_blank => if is_blank { Row.blank } else { Row.good }), seed)
+  expect read_all(file.text) == file.callouts
+}
+
+test "one bad row refuses the file, wherever it is" (flaw: Flaw, seed: u32) {
+  var rows = List.filled(3, Row.good)
+  rows[each(0..3)] = :flawed(flaw)
+  file = write_rows(rows, seed)
+  expect file.bad_lines.size == 1 and refused_lines(file.text) == file.bad_lines
+}
+
+test "the lines that are reported are those of the bad rows" (rows: List<Row>, seed: u32) {
+  file = write_rows(rows, seed)
+  expect refused_lines(file.text) == file.bad_lines
+}

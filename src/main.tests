@@ -1,5 +1,6 @@
 // These tests run the real main on a simulated machine.
 import random
+import unicode
 import server/scenarios { CommandResult, run_command, start_command, write_file }
 
 const rates = "hookup fee = 65\nrate per mile = 4.50\nplan Basic = 5\nplan Plus = 100\n"
@@ -82,7 +83,22 @@ fn damaged(text: Str, position: u16, new_byte: u8?) -> List<u8> {
   bytes
 }
 
-test "a damaged file is billed or refused, and never both" (
+// The first cell of each row below the header. This is only right for a file with no quoted cell.
+fn ids_in(file: Str) -> List<Text> {
+  file.lines()[1..]
+    .filter(line => not line.is_blank())
+    .map(line => Text(unicode.trim(line.cut(',').0)))
+    .sorted()
+}
+
+fn billed_ids(stdout: Str) -> List<Text> {
+  stdout.lines()
+    .filter(line => line.contains(": club pays "))
+    .map(line => Text(line.cut_text(": club pays ").0))
+    .sorted()
+}
+
+test "a damaged file is billed in full or refused, and never both" (
   in_rates: Bool,
   position: u16,
   new_byte: u8?,
@@ -93,11 +109,24 @@ test "a damaged file is billed or refused, and never both" (
     result = run_command("tows rates")
     if result.exit_code == 0 {
       expect result.stderr == ""
+      expect billed_ids(result.stdout)
+        == ids_in(if in_rates { csv_of(rows) } else { bytes.utf8_lossy() })
     } else {
       expect result.exit_code == if bytes.utf8() is none { 2 } else { 1 }
       expect result.stdout == "" and result.stderr != ""
     }
   })
+}
+
+// A drawn byte is seldom one of those that could join, split or hide a row.
+test "no damage to the file's structure loses a row" {
+  club = rates_file.read_club(rates)
+  new_byte = each(u8('\n'), '\r', ',', '"', ' ', '#')
+  for position in 0..csv_of(rows).size {
+    text = damaged(csv_of(rows), u16(position), new_byte).utf8_lossy()
+    callouts = callouts_file.read_callouts(text, club) catch _ { continue }
+    expect callouts.map(callout => callout.id).sorted() == ids_in(text)
+  }
 }
 
 test "a reader that goes away ends the tool with 141" with scenarios {
