@@ -125,6 +125,16 @@ fn read_callout(
   Callout { time: towed_at, id, member, plan, breakdown: Breakdown { vehicle, fault }, miles }
 }
 
+const cell_ends = ascii_set(",\n")
+
+// To CSV, all that's between two stray quotes is one cell, as with ditto marks on two rows. In an
+// ignored column, that would lose a tow. Such a cell has a whole row's commas, and a tow's time.
+fn hides_a_row(cell: Str, width: Size) -> Bool {
+  cell.has('\n')
+    and cell.count(",") >= width - 1
+    and cell.split_in(cell_ends).any(piece => time.parse(unicode.trim(piece)) is not none)
+}
+
 // Moves to the next row that isn't blank. Spreadsheets write an empty row as a line of commas.
 fn next_row(edit reader: csv.Reader) -> Bool {
   proved require reads_commas(reader)
@@ -138,6 +148,10 @@ fn next_row(edit reader: csv.Reader) -> Bool {
   while reader.next() {
     invariant reads_commas(reader)
     invariant filled_rows(reader.remaining()) == unread
+
+    if reader.row.any(cell => hides_a_row(cell, reader.row.size)) {
+      fail BadRecord { message: "a quote runs on into another callout, so the rest wasn't checked" }
+    }
 
     if not reader.row.all(cell => cell.is_blank()) { return true }
   }

@@ -141,6 +141,36 @@ test "every bad record is reported with its line" {
   ]
 }
 
+fn with_note(row: Str, note: Str, at: Int) -> Text {
+  var cells = row.split(',').map(cell => Text(cell))
+  cells.insert(at, note)
+  cells.join(",")
+}
+
+const tow_cells = "Ann,Basic,V1,belt,2027-01-04T09:30:00Z,3"
+
+test "stray quotes in an ignored column can't swallow a callout" {
+  at = each(0..=7)
+  (opens, closes) = each((1, 2), (1, 3), (2, 3))
+  lines = List.filled_by(4, n => {
+    row = if n == 0 { Text(columns) } else { "C{n},{tow_cells}" }
+    with_note(row, if n == opens or n == closes { `"` } else { "note" }, at)
+  })
+
+  expect problems(lines.join(each("\n", "\r\n")))
+    == ["{opens + 1}: a quote runs on into another callout, so the rest wasn't checked"]
+}
+
+test "nor can one that opens in the header" {
+  expect problems("{columns},\"note\nC1,{tow_cells},\"")
+    == ["1: a quote runs on into another callout, so the rest wasn't checked"]
+}
+
+test "a note may still have line breaks, commas or a time" {
+  note = each("a,b,c,d\ne,f,g,h,i", "called at\n2027-01-04T09:00:00Z", "as,C0,{tow_cells}")
+  expect read_all("{columns},note\nC1,{tow_cells},\"{note}\"").size == 1
+}
+
 type Flaw = blank(Column) | control(Column) | bad_plan | bad_time | bad_miles | short | long
 type Row = good | twice | blank | flawed(Flaw)
 
