@@ -5,8 +5,9 @@ import cli
 import io
 import system
 import ./callouts_file
-import ./incidents
+import ./incidents { Ruling }
 import ./input { BadFile }
+import ./pricing { Rates }
 import ./rates_file
 import ./report
 
@@ -24,10 +25,48 @@ fn read_input(file: cli.File) -> Text {
   io.read_text(file.path()) catch e { fail Failure.unreadable(e.unquoted()) }
 }
 
+// A blank line comes between statements.
+fn spaced_statement(rulings: [Ruling], at: Size, rates: Rates) -> Text {
+  statement = report.statement(rulings, at, rates)
+  if at == 0 { statement } else { "\n{statement}" }
+}
+
+// Each ruling's statement, once and in order.
+spec fn statements(rulings: [Ruling], rates: Rates) -> [u8] {
+  range_list(0, rulings.size).flat_map(at => spaced_statement(rulings, at, rates).bytes)
+}
+
+fn print_statements(rulings: [Ruling], rates: Rates) fails io.Error {
+  claim if succeeds { io.printed() == statements(rulings, rates) }
+
+  io.with_stdout(add => for at in 0..rulings.size { add(spaced_statement(rulings, at, rates)) })
+}
+
 fn run(options: Options) {
   // Nothing is billed unless both files were accepted whole.
   claim before io.with_stdout(_) {
     rates_file.read_club returned _ and callouts_file.read_callouts returned _
+  }
+
+  claim never uses Stdout except [io.with_stdout]
+
+  // Each reader is given the whole of a file, so nothing is filtered out before it's checked.
+  claim before rates_file.read_club(text) {
+    any io.read_text returned whole { text == whole }
+  }
+
+  claim before callouts_file.read_callouts(text, _) {
+    any io.read_text returned whole { text == whole }
+  }
+
+  // What's printed is the statements for just the callouts that were read, at the club's rates.
+  claim if succeeds {
+    any callouts_file.read_callouts(_, used) returned accepted {
+      rates_file.read_club returned used
+        and any incidents.adjudicate(judged, rates) returned ruled {
+          judged == accepted and rates == used.rates and io.printed() == statements(ruled, rates)
+        }
+    }
   }
 
   club = rates_file.read_club(read_input(options.rates)) catch BadFile(bad) {
@@ -39,12 +78,7 @@ fn run(options: Options) {
   }
 
   rulings = incidents.adjudicate(callouts, club.rates)
-  io.with_stdout(
-    add => for at in 0..rulings.size {
-      if at > 0 { add("\n") }
-      add(report.statement(rulings, at, club.rates))
-    }
-  ) catch e {
+  print_statements(rulings, club.rates) catch e {
     fail Failure.output_lost("the output is incomplete: {e.text()}")
   }
 }
@@ -67,6 +101,9 @@ fn report_refusal(file: Str, bad: BadFile) -> u8 {
 }
 
 fn main() -> u8 {
+  claim never uses Stdout except [run, cli.read, cli.report]
+  claim run.calls.size <= 1
+
   options = cli.read<Options>("towcover") catch e { return cli.report(e) }
   run(options) catch failure {
     return match failure {

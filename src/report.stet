@@ -1,6 +1,6 @@
 // Words each ruling for a clerk: who pays what, and why.
 import time
-import ./incidents { Callout, Ruling }
+import ./incidents { Callout, Ruling, has_right_reason, is_in_right_incident, repeats }
 import ./pricing { Miles, Rates }
 
 fn miles_text(miles: Miles) -> Text {
@@ -9,7 +9,48 @@ fn miles_text(miles: Miles) -> Text {
 
 fn time_text(callout: Callout) -> Text { time.Timestamp.of(callout.time).text() }
 
+fn tow_text(callout: Callout) -> Text {
+  breakdown = callout.breakdown
+  miles = miles_text(callout.miles)
+  "{breakdown.vehicle} was towed {miles} for {breakdown.fault} at {time_text(callout)}."
+}
+
+// Whether `reason` is true of the tow, and names the incident that decided it.
+spec fn is_true_reason(reason: Str, tow: Callout, earlier: [Ruling]) -> Bool {
+  (reason == "New incident: no earlier tow of this vehicle for this fault."
+      and every other in earlier { other.callout.breakdown != tow.breakdown })
+    or any at, opener in earlier { opener.first == at and is_true_of(reason, tow, earlier, at) }
+}
+
+// The tow repeats the one at `at`, or else that one opened the last such incident, which has
+// closed.
+spec fn is_true_of(reason: Str, tow: Callout, earlier: [Ruling], at: Int) -> Bool {
+  opener = earlier.get(at) else return false
+  first = opener.callout
+  if not (time_text(first) returns _) { return false }
+  if repeats(tow, first) {
+    return reason
+      == "Repeat of {first.id}: same vehicle and fault, within 48 hours of {time_text(first)}."
+  }
+
+  reason
+      == "New incident: over 48 hours since {first.id} opened the last one, at {time_text(first)}."
+    and first.breakdown == tow.breakdown
+    and tow.time - first.time > 48h
+    and every i, other in earlier {
+      if other.first == i and other.callout.breakdown == tow.breakdown { i <= at }
+    }
+}
+
 fn incident_reason(rulings: [Ruling], at: Size) -> Text {
+  require at < rulings.size
+
+  // `adjudicate` claims this condition of every ruling.
+  claim if is_in_right_incident(rulings[at], rulings[..at])
+      and has_right_reason(rulings[at], rulings[..at]) {
+    is_true_reason(result, rulings[at].callout, rulings[..at])
+  }
+
   ruling = rulings[at]
   if ruling.first != at {
     first = rulings[ruling.first].callout
@@ -38,13 +79,20 @@ fn payment_reason(ruling: Ruling, rates: Rates) -> Text {
 
 // Returns the lines for the ruling at `at`. The other rulings give its reasons.
 pub fn statement(rulings: [Ruling], at: Size, rates: Rates) -> Text {
+  require at < rulings.size
+  spec tow = rulings[at].callout
+  spec due = rulings[at].shares
+  claim result.starts_with(
+    "{tow.id}: club pays ${due.club}, {tow.member} owes ${due.member}, of ${due.cost}\n"
+      + "  {tow_text(tow)}\n  {incident_reason(rulings, at)}\n"
+  )
+
   ruling = rulings[at]
   callout = ruling.callout
-  breakdown = callout.breakdown
   shares = ruling.shares
   """
     {callout.id}: club pays ${shares.club}, {callout.member} owes ${shares.member}, of ${shares.cost}
-      {breakdown.vehicle} was towed {miles_text(callout.miles)} for {breakdown.fault} at {time_text(callout)}.
+      {tow_text(callout)}
       {incident_reason(rulings, at)}
       {allowance_reason(rulings, at)}
       {payment_reason(ruling, rates)}
