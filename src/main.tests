@@ -2,6 +2,8 @@
 import random
 import unicode
 import server/scenarios { CommandResult, run_command, start_command, write_file }
+import ./model { Plan, Prices, Tow, two_places }
+import ./spellings { respell_name, respell_plate }
 
 const rates = "hookup fee = 65\nrate per mile = 4.50\nplan Basic = 5\nplan Plus = 100\n"
 const columns = "id,member,plan,vehicle,fault,time,miles"
@@ -43,6 +45,56 @@ test "shuffling the file changes no byte of the output" (seed: u16) with scenari
   with_tool(() => {
     write_file("shuffled", csv_of(shuffled))
     expect run_command("shuffled rates") == run_command("tows rates")
+  })
+}
+
+// Half are whole numbers, so that a tow often uses up an allowance exactly.
+fn random_amount(most: Int, edit rng: random.Rng) -> Int {
+  if rng.below(2) == 0 { 100 * rng.below(most + 1) } else { rng.below(100 * most + 1) }
+}
+
+// There are few values, so that tows often tie, repeat and land on or just past a window's end.
+fn random_tow(number: Int, plans: [Plan], edit rng: random.Rng) -> Tow {
+  Tow {
+    id: "C{number}",
+    member: ["Ann", "Lee, Bo"][rng.below(2)],
+    plan: plans[rng.below(plans.size)],
+    vehicle: ["ABO12", "AB012"][rng.below(2)],
+    fault: ["flat tire", "flat tires"][rng.below(2)],
+    second: 86_400 * (1 + rng.below(8)) + rng.below(2),
+    miles: random_amount(9, edit rng),
+  }
+}
+
+// Spells the names in any way, and gives the time in any zone.
+fn row_of(tow: Tow, edit rng: random.Rng) -> Text {
+  (offset, minutes) = [("Z", 0), ("-05:00", -300), ("+05:30", 330)][rng.below(3)]
+  local = model.clock_text(tow.second + 60 * minutes)
+  plan = respell_name(tow.plan.name, edit rng)
+  vehicle = respell_plate(tow.vehicle, edit rng)
+  fault = respell_name(tow.fault, edit rng)
+  "{tow.id},\"{tow.member}\",{plan},{vehicle},{fault},{local}{offset},{two_places(tow.miles)}"
+}
+
+fn settings_of(prices: Prices, plans: [Plan]) -> List<Text> {
+  var lines = plans.map(plan => "plan {plan.name} = {two_places(plan.allowance)}")
+  lines.push("hookup fee = {two_places(prices.hookup_fee)}")
+  lines.push("rate per mile = {two_places(prices.per_mile)}")
+  lines
+}
+
+test "the whole output is a simple model's, for any tows and rates" (seed: u32) with scenarios {
+  var rng = random.new(seed)
+  prices = Prices { hookup_fee: random_amount(90, edit rng), per_mile: random_amount(9, edit rng) }
+  plans = ["Basic", "Plus RV"].map(name => Plan { name, allowance: random_amount(15, edit rng) })
+  tows = List.filled_by(rng.below(30), number => random_tow(number, plans, edit rng))
+  var lines = tows.map(tow => row_of(tow, edit rng)), settings = settings_of(prices, plans)
+  rng.shuffle(edit lines)
+  rng.shuffle(edit settings)
+  with_tool(() => {
+    write_file("tows", csv_of(lines))
+    write_file("rates", settings.join("\n"))
+    expect run_command("tows rates") == CommandResult { stdout: model.output(tows, prices) }
   })
 }
 

@@ -17,3 +17,7 @@ awk 'BEGIN {
 test "$(grep -c 'Bob owes \$9.00, of \$96.50$' out)" = 100000
 test "$(grep -c 'Ann owes \$31.50, of \$96.50$' out)" = 99999
 grep -q '^R0: club pays \$87.50, Ann owes \$9.00' out
+
+# Each callout is printed once, even when the output fills many buffers.
+sed 1d tows | cut -d, -f1 | LC_ALL=C sort > given
+grep ': club pays ' out | cut -d: -f1 | LC_ALL=C sort | cmp - given

@@ -1,0 +1,78 @@
+// A slow, plain adjudicator, written from SPEC.md, README.md and NOTES.md. It imports none of the
+// program, so that the two can't share a mistake. Money is in cents, and miles are in hundredths.
+
+pub data Plan { name: Text, allowance: Int }
+pub data Prices { hookup_fee: Int, per_mile: Int }
+
+// `second` counts from the start of January 2027.
+pub data Tow {
+  id: Text,
+  member: Text,
+  plan: Plan,
+  vehicle: Text,
+  fault: Text,
+  second: Int,
+  miles: Int,
+}
+
+pub fn two_places(hundredths: Int) -> Text { "{hundredths / 100}.{(hundredths % 100).zero_pad(2)}" }
+
+pub fn clock_text(second: Int) -> Text {
+  clock = [second / 3600 % 24, second / 60 % 60, second % 60].map(n => n.zero_pad(2)).join(":")
+  "2027-01-{(1 + second / 86_400).zero_pad(2)}T{clock}"
+}
+
+fn distance(miles: Int) -> Text {
+  if miles == 100 { return "1 mile" }
+  if miles % 100 == 0 { return "{miles / 100} miles" }
+  "{two_places(miles).trim_suffix("0")} miles"
+}
+
+fn charge(miles: Int, prices: Prices) -> Int {
+  exact = miles * prices.per_mile
+  exact / 100 + if exact % 100 >= 50 { 1 } else { 0 }
+}
+
+// `earlier` has the earlier tows of this vehicle for this fault. Returns those that are in its
+// incident, and the reason.
+fn incident_of(tow: Tow, earlier: [Tow]) -> (List<Tow>, Text) {
+  var last = List<Tow>()
+  for other in earlier {
+    if last.size > 0 and other.second > last[0].second + 48 * 3600 { last.clear() }
+    last.push(other)
+  }
+
+  first =
+    last.first() else return ([], "New incident: no earlier tow of this vehicle for this fault.")
+  opened = "{clock_text(first.second)}Z"
+  if tow.second > first.second + 48 * 3600 {
+    return ([], "New incident: over 48 hours since {first.id} opened the last one, at {opened}.")
+  }
+
+  (last, "Repeat of {first.id}: same vehicle and fault, within 48 hours of {opened}.")
+}
+
+fn statement(tow: Tow, earlier: [Tow], prices: Prices) -> Text {
+  alike = earlier.filter(other => other.vehicle == tow.vehicle and other.fault == tow.fault)
+  (incident, reason) = incident_of(tow, alike)
+  plan = (incident.first() else tow).plan
+  available = max(plan.allowance - incident.sum(other => other.miles), 0)
+  excess = max(tow.miles - available, 0)
+  left = max(available - tow.miles, 0)
+  cost = prices.hookup_fee + charge(tow.miles, prices)
+  owed = charge(excess, prices)
+  """
+    {tow.id}: club pays ${two_places(cost - owed)}, {tow.member} owes ${two_places(owed)}, of ${two_places(cost)}
+      {tow.vehicle} was towed {distance(tow.miles)} for {tow.fault} at {clock_text(tow.second)}Z.
+      {reason}
+      The {plan.name} plan covers {distance(plan.allowance)} per incident: {distance(available)} available, {distance(left)} left after this tow.
+      The club pays the ${two_places(prices.hookup_fee)} hookup fee and for {distance(tow.miles - excess)}, and the member for {distance(excess)}, at ${two_places(prices.per_mile)} a mile.
+
+    """
+}
+
+// All that the program should print.
+pub fn output(tows: [Tow], prices: Prices) -> Text {
+  in_order = tows.sorted_by(tow => (tow.second, tow.id[..]))
+  List.filled_by(tows.size, at => statement(in_order[at], in_order[..at], prices)).join("\n")
+}
