@@ -43,3 +43,21 @@ test "every bad line is reported, once" {
     "8: expected a setting, such as: rate per mile = 4.50",
   ]
 }
+
+const settings: List<Text> = ["hookup fee = 65", "rate per mile = 4.50", "plan Basic = 5"]
+
+test "one bad line refuses rates that are otherwise complete, wherever it is" {
+  at = each(0..=settings.size)
+  var lines = copy settings
+  lines.insert(at, each("plan Plus 9", "plan Plus =", "plan Plus = 9 # miles", "= 9", "toll = 9"))
+  found = problems(lines.join("\n"))
+  expect found.size == 1 and found[0].starts_with("{at + 1}: ")
+}
+
+test "each setting has to be there exactly once" {
+  at = each(0..settings.size)
+  (name, _) = settings[at].cut_text(" =")
+  expect problems("{settings.join("\n")}\n{settings[at]}")
+    == ["4: {name} is already set on line {at + 1}"]
+  expect problems(settings.filter(line => line != settings[at]).join("\n")) == [problems("")[at]]
+}
