@@ -167,6 +167,11 @@ pub fn read_callouts(text: Str, club: Club) -> List<Callout> {
     every at, callout in result { is_read_from(callout, rows[at + 1], rows[0], club) }
   }
 
+  // `Rates.split` would panic on a tow that can't be priced.
+  claim if succeeds {
+    every callout in result { club.rates.cost(callout.miles) is not none }
+  }
+
   // No tow is billed twice under one id.
   claim if succeeds {
     every at, callout in result {
@@ -188,6 +193,7 @@ pub fn read_callouts(text: Str, club: Club) -> List<Callout> {
         every at, callout in callouts { is_read_from(callout, rows[at + 1], rows[0], club) }
       }
 
+      invariant every callout in callouts { club.rates.cost(callout.miles) is not none }
       invariant every callout in callouts { id_lines.has(callout.id) }
       invariant every at, callout in callouts {
         every i in 0..at { callouts[i].id != callout.id }
