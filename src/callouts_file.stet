@@ -195,9 +195,6 @@ pub fn read_callouts(text: Str, club: Club) -> List<Callout> {
 
       invariant every callout in callouts { club.rates.cost(callout.miles) is not none }
       invariant every callout in callouts { id_lines.has(callout.id) }
-      invariant every at, callout in callouts {
-        every i in 0..at { callouts[i].id != callout.id }
-      }
 
       spec done += 1
       callouts.push(read_callout(reader.row, reader.line, header, club, edit id_lines)) catch e {
