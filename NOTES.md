@@ -25,6 +25,7 @@
    neither is negative.
 5. Shuffling the callouts changes nobody's bill.
 6. Nobody is billed from a file with a bad record, since that record could be another's first tow.
+7. Each callout in an accepted file is printed exactly once, with its own amounts and true reasons.
 
 ## Other rules
 - Faults, plans, column names and settings match whatever their case, extra spaces or invisible

@@ -47,7 +47,23 @@ The exit code is 0 if everything was billed, 1 for bad records, 2 for wrong argu
 can't be read, and 3 if the output couldn't be written.
 
 ## What's proved, and what's only tested
-Proved, for any callouts and rates once they've been read:
+The proofs cover runs that finish. They don't rule out a crash, such as running out of memory.
+
+**Reading.** It's proved that if the callouts file is accepted:
+- Each CSV row below the header, unless it's blank, becomes exactly one callout. Its values come
+  from that row's cells, under the right headings.
+- No two callouts have the same id, and each one's cost is small enough to count exactly.
+
+That doesn't say which files are accepted. It's only tested that good files are, that each bad
+record is found and reported on its line, and that stray quotes don't join two callouts into one
+row. Reading the rates file is only tested.
+
+**Matching.** The proofs take vehicles, faults, plan names and headings in the form that's compared.
+Finding that form is only tested: drawn spellings of one plate or fault match, and those of
+different ones don't. Plates are also tried with every space, dash and invisible character in
+Unicode.
+
+**Ruling.** It's proved, for any callouts and rates, that:
 - Each callout gets exactly one ruling, and allowances are spent in time order.
 - A repeat tow joins its incident and gets only what's left. No incident is covered for more miles
   than its first tow's plan allows.
@@ -56,10 +72,20 @@ Proved, for any callouts and rates once they've been read:
   shares add up to the cost.
 - Shuffling the callouts changes no ruling.
 
-Checked on every run: no amount is negative, and no cost is too large to count exactly.
+That no amount is negative is checked on every run. That ids break a tie in time is only tested.
 
-Only tested: reading the files, finding bad records, matching different spellings of a vehicle or a
-fault, and printing the statements with their reasons. It's proved that the statements aren't
-printed once either file has been refused.
+**Printing.** It's proved that:
+- No statement is printed unless both files were accepted.
+- A run that bills prints one statement for each callout that was read, in time order, and nothing
+  else on standard output but the blank lines between them.
+- A statement's first line has its own callout's id, member, two shares and cost.
+- Its third line is true. "Repeat of" names the first tow of its incident. "No earlier tow" means
+  that the file has none of that vehicle for that fault. "Over 48 hours since" names the tow that
+  opened the last such incident, which was over 48 hours before.
 
-A million callouts took about 6 seconds and 750 MB.
+A statement's other lines, which give the tow, the allowance and the miles that each side pays for,
+are only tested. So are the way that times are written, the error messages and the exit codes. One
+test compares the command's whole output with a plain model's, on drawn rates, tows, spellings and
+time zones.
+
+A million callouts took 3 to 6 seconds and 750 MB.
