@@ -166,6 +166,15 @@ test "nor can one that opens in the header" {
     == ["1: a quote runs on into another callout, so the rest wasn't checked"]
 }
 
+test "stray quotes can't swallow a first tow whose time has no offset" {
+  text = """
+    note,{columns}
+    ",C1,Ann,Basic,V1,belt,2027-01-04T08:00:00,5
+    ",C2,{tow_cells}
+    """
+  expect problems(text) == ["2: a quote runs on into another callout, so the rest wasn't checked"]
+}
+
 test "a note may still have line breaks, commas or a time" {
   note = each("a,b,c,d\ne,f,g,h,i", "called at\n2027-01-04T09:00:00Z", "as,C0,{tow_cells}")
   expect read_all("{columns},note\nC1,{tow_cells},\"{note}\"").size == 1
