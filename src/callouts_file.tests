@@ -283,3 +283,37 @@ test "the lines that are reported are those of the bad rows" (rows: List<Row>, s
   file = write_rows(rows, seed)
   expect refused_lines(file.text) == file.bad_lines
 }
+
+// A row with these flaws, and a note that's written as it is, with no quoting.
+fn noted_row(id: Str, flaws: [Flaw], note: Str, at: Int) -> Text {
+  var cells = "{id},{tow_cells}".split(',').map(cell => Text(cell))
+  var order = List.filled_by(cells.size, n => Int(n))
+  for flaw in flaws { add_flaw(edit cells, edit order, flaw) }
+  with_note(order.map(n => cells[n]).join(","), note, min(at, order.size))
+}
+
+test "ditto marks never join two rows, however bad both are" (above: [Flaw; 3], below: [Flaw; 3]) {
+  for at in 0..=7 {
+    for count in 0..=3 {
+      lines = [
+        with_note(columns, "note", at),
+        noted_row("C1", above[..count], `"`, at),
+        noted_row("C2", below[..count], `"`, at),
+      ]
+      expect refused_lines(lines.join("\n")) == [2] and refused_lines(lines.join("\r\n")) == [2]
+    }
+  }
+}
+
+test "nor do quotes among a note's words, whatever one flaw either row has" (flaw: Flaw) {
+  for at in 0..=7 {
+    for count in 0..=1 {
+      lines = [
+        with_note(columns, "note", at),
+        noted_row("C1", [flaw][..count], `"it just died`, at),
+        noted_row("C2", [flaw][count..], `rim is 17"`, at),
+      ]
+      expect refused_lines(lines.join("\n")) == [2]
+    }
+  }
+}
