@@ -37,8 +37,9 @@
 - A tow of 0 miles costs the hookup fee, and can open an incident.
 - Blank rows are skipped, and spaces around a cell are dropped. A blank cell, or one with a line
   break or a control character, makes a bad record, unless its column is ignored.
-- In any column, a quoted cell that has a line break, a whole row's commas and a time between them
-  counts as broken quoting, since two stray quotes, such as ditto marks, would hide a callout.
+- Two stray quotes would hide a callout. So in any column, a quoted cell with a line break counts as
+  broken quoting if both its quotes stand alone, as ditto marks do, or if it has five or more
+  commas and one of its pieces is a time or a plan.
 - Both prices and at least one plan have to be set, and nothing may be set twice.
 - Only the first mistake in each record is reported. A bad header or broken CSV quoting ends the
   checking there, and callouts aren't checked until the rates are good.

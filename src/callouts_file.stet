@@ -125,18 +125,29 @@ fn read_callout(
   Callout { time: towed_at, id, member, plan, breakdown: Breakdown { vehicle, fault }, miles }
 }
 
-const cell_ends = ascii_set(",\n")
+const cell_ends = ascii_set(",\r\n")
+
+// A ditto mark is a whole cell, so what's between two has a cell's edge at each end.
+fn is_between_dittos(cell: Str) -> Bool {
+  [first, .., last] = cell.bytes else return false
+  cell_ends.has(first) and cell_ends.has(last) and (first == ',' or last == ',')
+}
+
+// The callout may be a bad one, so it can lack two cells, and either its time or its plan.
+fn looks_like_callout(text: Str, club: Club) -> Bool {
+  text.count(",") >= Column.all.size - 2 and text.split_in(cell_ends).any(piece => {
+    time.parse(unicode.trim(piece)) is not none or club.plans.has(name_key(piece))
+  })
+}
 
 // To CSV, all that's between two stray quotes is one cell, as with ditto marks on two rows. In an
-// ignored column, that would lose a tow. Such a cell has a whole row's commas, and a tow's time.
-fn hides_a_row(cell: Str, width: Size) -> Bool {
-  cell.has('\n')
-    and cell.count(",") >= width - 1
-    and cell.split_in(cell_ends).any(piece => time.parse(unicode.trim(piece)) is not none)
+// ignored column, that would lose a tow.
+fn hides_a_row(cell: Str, club: Club) -> Bool {
+  cell.has('\n') and (is_between_dittos(cell) or looks_like_callout(cell, club))
 }
 
 // Moves to the next row that isn't blank. Spreadsheets write an empty row as a line of commas.
-fn next_row(edit reader: csv.Reader) -> Bool {
+fn next_row(edit reader: csv.Reader, club: Club) -> Bool {
   proved require reads_commas(reader)
   claim reads_commas(reader)
   spec unread = filled_rows((old reader).remaining())
@@ -149,7 +160,7 @@ fn next_row(edit reader: csv.Reader) -> Bool {
     invariant reads_commas(reader)
     invariant filled_rows(reader.remaining()) == unread
 
-    if reader.row.any(cell => hides_a_row(cell, reader.row.size)) {
+    if reader.row.any(cell => hides_a_row(cell, club)) {
       fail BadRecord { message: "a quote runs on into another callout, so the rest wasn't checked" }
     }
 
@@ -182,10 +193,10 @@ pub fn read_callouts(text: Str, club: Club) -> List<Callout> {
   var reader = csv.reader(text, ',')
   var callouts = List<Callout>(), problems = List<Problem>(), id_lines = Map<Text, Int>()
   {
-    if not next_row(edit reader) { fail BadRecord { message: "there's no header row" } }
+    if not next_row(edit reader, club) { fail BadRecord { message: "there's no header row" } }
     header = read_header(reader.row)
     spec var done = 1
-    while next_row(edit reader) {
+    while next_row(edit reader, club) {
       invariant reads_commas(reader)
       invariant 1 <= done <= rows.size and filled_rows(reader.remaining()) == rows[done..]
       invariant callouts.size + problems.size == done - 1

@@ -176,7 +176,14 @@ test "stray quotes can't swallow a first tow whose time has no offset" {
 }
 
 test "a note may still have line breaks, commas or a time" {
-  note = each("a,b,c,d\ne,f,g,h,i", "called at\n2027-01-04T09:00:00Z", "as,C0,{tow_cells}")
+  note = each(
+    "a,b,c,d\ne,f,g,h,i",
+    "called at\n2027-01-04T09:00:00Z",
+    "as,C0,{tow_cells}",
+    "plan:\nBasic",
+    "\nlate, cold\n",
+    "Joe's, 1 Elm St, Troy, NY\nThanks,",
+  )
   expect read_all("{columns},note\nC1,{tow_cells},\"{note}\"").size == 1
 }
 
