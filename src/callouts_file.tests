@@ -39,6 +39,10 @@ test "a minus sign is a dash, and a dash doesn't come between a letter and its a
   expect read_vehicle("e-\u{301}1") == "É1"
 }
 
+test "a curly apostrophe doesn't make another fault" {
+  expect breakdown_of("V1", "won\u{2019}t start") == breakdown_of("V1", "won't start")
+}
+
 fn chars_with(property: Str) -> List<Char> {
   ranges = unicode.property_ranges(property) else panic("{property} is a Unicode property")
   var chars = List<Char>()
