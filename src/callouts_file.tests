@@ -59,6 +59,10 @@ test "every space, dash and invisible character in Unicode is ignored in a plate
   }
 }
 
+test "every dash in Unicode is a hyphen in a fault, and an ellipsis is three dots" {
+  for c in chars_with("Dash") { expect name_key("no{c}start…") == "no-start..." }
+}
+
 test "no other sign or digit is ignored in a plate, and none at all in a fault" {
   dashes = chars_with("Dash")
   for c in chars_with(each("Punctuation", "Symbol", "Number")) {
@@ -68,12 +72,13 @@ test "no other sign or digit is ignored in a plate, and none at all in a fault" 
 }
 
 fn breakdown_of(vehicle: Str, fault: Str) -> Breakdown {
-  read_all("{columns}\nC1,Ann,Basic,{vehicle},{fault},2027-01-04T09:30:00Z,3")[0].breakdown
+  quoted = `"` + fault.replace(`"`, `""`) + `"`
+  read_all("{columns}\nC1,Ann,Basic,{vehicle},{quoted},2027-01-04T09:30:00Z,3")[0].breakdown
 }
 
 // Each is in the form that's compared, so two different strings of them are two different names.
 const plate_letters = "ABCDEFGHIJKLMNOPQRSTUVWXYZ0123456789ÉЖΣ./"
-const fault_letters = "abcdefghijklmnopqrstuvwxyz0123456789éжσ./-"
+const fault_letters = "abcdefghijklmnopqrstuvwxyz0123456789éжσ./-'\""
 
 fn random_word(letters: Str, edit rng: random.Rng) -> Text {
   chars = letters.char_list()

@@ -30,10 +30,24 @@ fn sometimes(choices: [Text], edit rng: Rng) -> Text {
   if rng.below(4) == 0 { one_of(choices, edit rng) } else { "" }
 }
 
+const narrow = "abcdefghijklmnopqrstuvwxyzABCDEFGHIJKLMNOPQRSTUVWXYZ0123456789./"
+
+const wide = "ａｂｃｄｅｆｇｈｉｊｋｌｍｎｏｐｑｒｓｔｕｖｗｘｙｚ"
+  + "ＡＢＣＤＥＦＧＨＩＪＫＬＭＮＯＰＱＲＳＴＵＶＷＸＹＺ０１２３４５６７８９．\u{ff0f}"
+
+fn full_width(c: Char) -> Text {
+  at = narrow.char_list().find(c) else panic("{c} is in the list")
+  "{wide.char_list()[at]}"
+}
+
 fn forms_of(c: Char) -> List<Text> {
   match c {
     ' ' => spaces
-    'a'..='z' | 'A'..='Z' => ["{c}".lower_ascii(), "{c}".upper_ascii()]
+    'a'..='z' | 'A'..='Z' => ["{c}".lower_ascii(), "{c}".upper_ascii(), full_width(c)]
+    '0'..='9' | '.' | '/' => ["{c}", full_width(c)]
+    '\'' => ["'", "‘", "’", "ʼ", "＇"]
+    '"' => [`"`, "“", "”", "\u{ff02}"]
+    '-' => dashes.filter(dash => dash.char_count() == 1)
     'é' | 'É' => ["é", "É", "e\u{301}", "E\u{301}", "e\u{200b}\u{301}"]
     'ж' | 'Ж' => ["ж", "Ж"]
     'σ' | 'Σ' => ["σ", "ς", "Σ"]
@@ -41,7 +55,8 @@ fn forms_of(c: Char) -> List<Text> {
   }
 }
 
-// Changes the case, the spacing and how accents are typed, and adds invisible characters.
+// Changes the case, the width, the spacing and how accents and punctuation are typed, and adds
+// invisible characters.
 pub fn respell_name(name: Str, edit rng: Rng) -> Text {
   var spelled = sometimes(spaces, edit rng)
   for c in name.chars {
