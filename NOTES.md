@@ -11,9 +11,10 @@
   tow is in another file would get a fresh allowance, so a file has to hold whole incidents.
 - **Does the club have a list of faults?** We take any words, so "battery" and "dead battery" are
   different faults, and each gets its own allowance.
-- **Should names that only look alike match?** We say no. `O` and `0`, a Latin and a Cyrillic or
-  full-width `A`, and "flat-tire" and "flat tire" all differ, so each gets its own allowance. Case
-  follows Unicode's default rules, by which the Turkish faults "ARIZA" and "arıza" differ too.
+- **Should names that only look alike match?** We say no. `O` and `0`, a Latin and a Cyrillic `A`,
+  `AB.123` and `AB123`, and "flat-tire", "flat tire" and "flat tire." all differ, so each gets its
+  own allowance. Case follows Unicode's default rules, by which the Turkish faults "ARIZA" and
+  "arıza" differ too. Matching more could deny a different vehicle or fault its own allowance.
 
 ## What must always hold
 1. A repeat tow never gets a fresh allowance. All the tows of an incident together get no more than
@@ -29,8 +30,9 @@
 
 ## Other rules
 - Faults, plans, column names and settings match whatever their case, extra spaces or invisible
-  characters. Vehicles also ignore all spaces, dashes and minus signs, so `abc-123` is `ABC 123`. A
-  statement shows the vehicle and the fault in the form that was compared.
+  characters. Curly quotes, any dash, an ellipsis and full-width characters match their plain forms.
+  Vehicles also ignore all spaces, dashes and minus signs, so `abc-123` is `ABC 123`. A statement
+  shows the vehicle and the fault in the form that was compared.
 - Tows at the same instant are taken in the order of their ids, compared as text, so `C10` comes
   before `C9`. Ids are case-sensitive. Two records that differ only in id are billed as two tows.
 - Times are compared to the microsecond, and aren't checked against today's date.

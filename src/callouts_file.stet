@@ -3,7 +3,7 @@ import csv
 import time
 import unicode
 import ./incidents { Breakdown, Callout }
-import ./input { BadFile, BadRecord, Problem, name_key, read_amount }
+import ./input { BadFile, BadRecord, Problem, is_dash, name_key, read_amount }
 import ./pricing { Hundredths }
 import ./rates_file { Club }
 
@@ -49,11 +49,6 @@ fn Header.cell(self, row: [Text], column: Column) -> Text {
   }
 
   text
-}
-
-// Unicode files four of its dashes under other categories: the swung dash and three minus signs.
-fn is_dash(c: Char) -> Bool {
-  unicode.category(c) is :dash_punctuation or c is '\u{2053}' | '\u{207b}' | '\u{208b}' | '\u{2212}'
 }
 
 // A plate is the same plate with or without its spaces and dashes.

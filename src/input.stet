@@ -26,13 +26,31 @@ pub fn read_amount<D: Decimal>(label: Str, text: Str) -> D {
   D.read(text) else fail BadRecord { message: "{label} \"{text}\" is too large" }
 }
 
-// The form in which plans and faults are compared, so that case, spacing and invisible characters
-// don't make two names of one.
-pub fn name_key(name: Str) -> Text {
-  var visible = ""
+// Unicode files four of its dashes under other categories: the swung dash and three minus signs.
+pub fn is_dash(c: Char) -> Bool {
+  unicode.category(c) is :dash_punctuation or c is '\u{2053}' | '\u{207b}' | '\u{208b}' | '\u{2212}'
+}
+
+// Unicode's full-width forms are in the same order as ASCII.
+const full_width_offset = Int('\u{ff01}') - Int('!')
+
+// Undoes what keyboards, autocorrect and pasting do to a name, so that they don't make two of one.
+fn plain_form(name: Str) -> Text {
+  var plain = ""
   for c in name.chars {
-    if not unicode.is_default_ignorable(c) { visible.push_char(c) }
+    match c {
+      '‘' | '’' | 'ʼ' => plain.push('\'')
+      '“' | '”' => plain.push('"')
+      '…' => plain.add("...")
+      '\u{ff01}'..='\u{ff5e}' => plain.push(u8(Int(c) - full_width_offset))
+      _ if is_dash(c) => plain.push('-')
+      _ if unicode.is_default_ignorable(c) => {}
+      else => plain.push_char(c)
+    }
   }
 
-  unicode.name_key(unicode.words(visible).join(" "))
+  unicode.words(plain).join(" ")
 }
+
+// The form in which plans and faults are compared, which also ignores case.
+pub fn name_key(name: Str) -> Text { unicode.name_key(plain_form(name)) }
