@@ -184,6 +184,11 @@ test "stray quotes can't swallow a first tow whose time has no offset" {
   expect problems(text) == ["2: a quote runs on into another callout, so the rest wasn't checked"]
 }
 
+test "a ditto mark that a spreadsheet has quoted isn't a fault" {
+  ditto = tow_cells.replace("belt", `""""`)
+  expect problems("{columns}\nC1,{tow_cells}\nC2,{ditto}") == ["3: fault has no letter or digit"]
+}
+
 test "a note may still have line breaks, commas or a time" {
   note = each(
     "a,b,c,d\ne,f,g,h,i",
