@@ -338,3 +338,21 @@ test "nor do quotes among a note's words, whatever one flaw either row has" (fla
     }
   }
 }
+
+test "no cell of signs alone names a member, a vehicle or a fault" {
+  name = each("Ann", "V1", "belt")
+  signs = chars_with(each("Punctuation", "Math_Symbol", "Modifier_Symbol", "Modifier_Letter"))
+  var text = Text(columns)
+  for n, sign in signs {
+    // Unicode counts U+3164 as a letter, though it's invisible.
+    cell = "{sign} {sign}\u{3164}".replace(`"`, `""`)
+    text.add("\nC{n},{tow_cells.replace(name, "\"{cell}\"")}")
+  }
+
+  expect refused_lines(text).size == signs.size
+}
+
+test "one letter or digit, in any script, is name enough" {
+  cells = tow_cells.replace(each("Ann", "V1", "belt"), each("x", "#7", "(ж)", "京", "٣"))
+  expect read_all("{columns}\nC1,{cells}").size == 1
+}
