@@ -39,6 +39,7 @@
 - A tow of 0 miles costs the hookup fee, and can open an incident.
 - Blank rows are skipped, and spaces around a cell are dropped. A blank cell, or one with a line
   break or a control character, makes a bad record, unless its column is ignored.
+- A member, a vehicle or a fault needs a letter or a digit, so a ditto mark or `?` is a bad record.
 - Two stray quotes would hide a callout. So in any column, a quoted cell with a line break counts as
   broken quoting if both its quotes stand alone, as ditto marks do, or if it has five or more
   commas and one of its pieces is a time or a plan.

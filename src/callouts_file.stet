@@ -38,6 +38,13 @@ fn read_header(cells: [Text]) -> Header {
   Header { width: cells.size, positions }
 }
 
+// Leaves out the letters that are invisible, or that are marks such as a double prime.
+fn is_letter_or_digit(c: Char) -> Bool {
+  (unicode.is_letter(c) or unicode.is_digit(c))
+    and not unicode.is_default_ignorable(c)
+    and unicode.category(c) is not :modifier_letter
+}
+
 fn Header.cell(self, row: [Text], column: Column) -> Text {
   text = unicode.trim(row[@positions[column]])
   if text.chars.all(c => c.is_space() or unicode.is_default_ignorable(c)) {
@@ -46,6 +53,11 @@ fn Header.cell(self, row: [Text], column: Column) -> Text {
 
   if text.chars.any(c => c.is_unsafe_to_print()) {
     fail BadRecord { message: "{column.name} has a line break or a control character" }
+  }
+
+  // A ditto mark, a dash or a question mark stands in for a name, and would match the wrong tows.
+  if column is :member | :vehicle | :fault and not text.chars.any(is_letter_or_digit) {
+    fail BadRecord { message: "{column.name} has no letter or digit" }
   }
 
   text
@@ -58,9 +70,7 @@ fn read_vehicle(text: Str) -> Text {
     if not c.is_space() and not is_dash(c) { joined.push_char(c) }
   }
 
-  plate = name_key(joined)
-  if plate.is_empty() { fail BadRecord { message: "vehicle is blank" } }
-  unicode.upper(plate)
+  unicode.upper(name_key(joined))
 }
 
 // An offset is required, since 48 hours on a local clock can be 47 or 49 real ones.

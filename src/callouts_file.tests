@@ -138,7 +138,7 @@ test "every bad record is reported with its line" {
     `3: id "a" is already used on line 2`,
     `4: plan "Gold" isn't in the rates file`,
     "6: member is blank",
-    "7: vehicle is blank",
+    "7: vehicle has no letter or digit",
     "8: fault is blank",
     "9: time \"2027-01-04T09:30:00\" {advice}",
     "10: time \"2027-02-29T09:30:00Z\" {advice}",

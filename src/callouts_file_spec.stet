@@ -35,7 +35,7 @@ spec fn has_value(callout: Callout, column: Column, cell: [u8], club: Club) -> B
     :id => callout.id == text
     :member => callout.member == text
     :plan => name_key(text) returns _ and club.plans.get(name_key(text)) == callout.plan
-    :vehicle => read_vehicle(text) returns plate and callout.breakdown.vehicle == plate
+    :vehicle => read_vehicle(text) returns _ and callout.breakdown.vehicle == read_vehicle(text)
     :fault => name_key(text) returns _ and callout.breakdown.fault == name_key(text)
     :time => time.parse(text) returns _ and time.parse(text) == callout.time
     :miles => Hundredths.read(text) returns _ and Hundredths.read(text) == callout.miles
