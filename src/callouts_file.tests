@@ -150,6 +150,10 @@ test "every bad record is reported with its line" {
   ]
 }
 
+test "an invisible character doesn't make an id new" {
+  expect refused_lines("{columns}\nC1,{tow_cells}\n\u{feff}C1,{tow_cells}") == [3]
+}
+
 fn with_note(row: Str, note: Str, at: Int) -> Text {
   var cells = row.split(',').map(cell => Text(cell))
   cells.insert(at, note)
