@@ -3,7 +3,7 @@ import csv
 import time
 import unicode
 import ./incidents { Breakdown, Callout }
-import ./input { BadFile, BadRecord, Problem, is_dash, name_key, read_amount }
+import ./input { BadFile, BadRecord, Problem, is_dash, name_key, plain_form, read_amount }
 import ./pricing { Hundredths }
 import ./rates_file { Club }
 
@@ -62,6 +62,9 @@ fn Header.cell(self, row: [Text], column: Column) -> Text {
 
   text
 }
+
+// The form in which ids are compared. Unlike a name's, it keeps their case.
+fn id_key(id: Str) -> Text { unicode.nfc(plain_form(id)) }
 
 // A plate is the same plate with or without its spaces and dashes.
 fn read_vehicle(text: Str) -> Text {
@@ -188,10 +191,10 @@ pub fn read_callouts(text: Str, club: Club) -> List<Callout> {
     every callout in result { club.rates.cost(callout.miles) is not none }
   }
 
-  // No tow is billed twice under one id.
+  // No tow is billed twice under one id, however that id was typed or pasted.
   claim if succeeds {
     every at, callout in result {
-      every i in 0..at { result[i].id != callout.id }
+      every i in 0..at { id_key(result[i].id) != id_key(callout.id) }
     }
   }
 

@@ -154,6 +154,13 @@ test "an invisible character doesn't make an id new" {
   expect refused_lines("{columns}\nC1,{tow_cells}\n\u{feff}C1,{tow_cells}") == [3]
 }
 
+// The claim that ids differ relies on `id_key`.
+test "an id's key ignores what can't be seen, and keeps the rest" {
+  for c in chars_with("Default_Ignorable_Code_Point") {
+    expect id_key("{c}E{c}\u{301}\u{a0}x-01{c}") == "É x-01"
+  }
+}
+
 fn with_note(row: Str, note: Str, at: Int) -> Text {
   var cells = row.split(',').map(cell => Text(cell))
   cells.insert(at, note)

@@ -35,7 +35,7 @@ pub fn is_dash(c: Char) -> Bool {
 const full_width_offset = Int('\u{ff01}') - Int('!')
 
 // Undoes what keyboards, autocorrect and pasting do to a name, so that they don't make two of one.
-fn plain_form(name: Str) -> Text {
+pub fn plain_form(name: Str) -> Text {
   var plain = ""
   for c in name.chars {
     match c {
