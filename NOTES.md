@@ -34,7 +34,8 @@
   Vehicles also ignore all spaces, dashes and minus signs, so `abc-123` is `ABC 123`. A statement
   shows the vehicle and the fault in the form that was compared.
 - Tows at the same instant are taken in the order of their ids, compared as text, so `C10` comes
-  before `C9`. Ids are case-sensitive. Two records that differ only in id are billed as two tows.
+  before `C9`. Two records that differ only in id are billed as two tows.
+- Two ids are the same if they'd match as faults, except that their case counts.
 - Times are compared to the microsecond, and aren't checked against today's date.
 - A tow of 0 miles costs the hookup fee, and can open an incident.
 - Blank rows are skipped, and spaces around a cell are dropped. A blank cell, or one with a line

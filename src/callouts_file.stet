@@ -83,8 +83,8 @@ fn read_time(text: Str) -> Moment {
   }
 }
 
-// `id_lines` has the line of each id so far. A bad record adds its id too, so that one run finds
-// both it and its duplicate.
+// `id_lines` has the line of each id so far, by its key. A bad record adds its id too, so that one
+// run finds both it and its duplicate.
 fn read_callout(
   row: [Text],
   line: Int,
@@ -102,7 +102,9 @@ fn read_callout(
   }
 
   claim if succeeds {
-    not (old id_lines).has(result.id) and id_lines.has(result.id)
+    id_key(result.id) returns _
+      and not (old id_lines).has(id_key(result.id))
+      and id_lines.has(id_key(result.id))
   }
 
   claim every used, _ in old id_lines { id_lines.has(used) }
@@ -112,11 +114,12 @@ fn read_callout(
   }
 
   id = header.cell(row, :id)
-  if id_lines.get(id) is some(earlier) {
+  key = id_key(id)
+  if id_lines.get(key) is some(earlier) {
     fail BadRecord { message: "id \"{id}\" is already used on line {earlier}" }
   }
 
-  id_lines[id] = line
+  id_lines[key] = line
   member = header.cell(row, :member)
   plan_name = header.cell(row, :plan)
   plan = club.plans.get(name_key(plan_name))
@@ -213,7 +216,9 @@ pub fn read_callouts(text: Str, club: Club) -> List<Callout> {
       }
 
       invariant every callout in callouts { club.rates.cost(callout.miles) is not none }
-      invariant every callout in callouts { id_lines.has(callout.id) }
+      invariant every callout in callouts {
+        id_key(callout.id) returns _ and id_lines.has(id_key(callout.id))
+      }
 
       spec done += 1
       callouts.push(read_callout(reader.row, reader.line, header, club, edit id_lines)) catch e {
