@@ -61,3 +61,8 @@ test "each setting has to be there exactly once" {
     == ["4: {name} is already set on line {at + 1}"]
   expect problems(settings.filter(line => line != settings[at]).join("\n")) == [problems("")[at]]
 }
+
+test "a plan's name doesn't carry a direction mark into a statement" {
+  club = read_club("{settings.join("\n")}\n\u{200b} plan Gold\u{202e} = 15")
+  expect club.plans["gold"].name == "Gold"
+}
