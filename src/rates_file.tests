@@ -1,3 +1,6 @@
+import random
+import ./spellings { respell_name }
+
 fn problems(text: Str) -> List<Text> {
   _ = read_club(text) catch e { return e.problems.map(p => "{p.line else 0}: {p.message}") }
   []
@@ -65,4 +68,12 @@ test "each setting has to be there exactly once" {
 test "a plan's name doesn't carry a direction mark into a statement" {
   club = read_club("{settings.join("\n")}\n\u{200b} plan Gold\u{202e} = 15")
   expect club.plans["gold"].name == "Gold"
+}
+
+test "any spelling of the settings gives the same rates and plan" (seed: u32) {
+  var rng = random.new(seed)
+  names = ["hookup fee", "rate per mile", "plan plus rv-2"]
+  club = read_club(names.map(name => "{respell_name(name, edit rng)} = 7").join("\n"))
+  expect club.rates == Rates { hookup_fee: 7, per_mile: 7 }
+  expect club.plans.map((_, plan) => plan.name.lower_ascii()) == ["plus rv-2"]
 }
