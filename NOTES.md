@@ -32,7 +32,7 @@
 - Faults, plans, column names and settings match whatever their case, extra spaces or invisible
   characters. Curly quotes, any dash, an ellipsis and full-width characters match their plain forms.
   Vehicles also ignore all spaces, dashes and minus signs, so `abc-123` is `ABC 123`. A statement
-  shows the vehicle and the fault in the form that was compared.
+  shows these names in the form that was compared, but a plan keeps its case from the rates file.
 - Tows at the same instant are taken in the order of their ids, compared as text, so `C10` comes
   before `C9`. Two records that differ only in id are billed as two tows.
 - Two ids are the same if they'd match as faults, except that their case counts.

@@ -6,7 +6,7 @@
 //     plan Basic = 5
 import unicode
 import ./incidents { Plan }
-import ./input { BadFile, BadRecord, Problem, name_key, read_amount }
+import ./input { BadFile, BadRecord, Problem, name_key, plain_form, read_amount }
 import ./pricing { Cents, Dollars, Hundredths, Rates }
 
 // `plans` is keyed by `name_key`.
@@ -37,7 +37,7 @@ fn Draft.add(edit self, line: Str, line_number: Int) {
   if key == hookup_fee or key == per_mile {
     @prices[key] = read_amount<Cents>(name, value)
   } else if key.strip_prefix("plan ") is some(plan_key) {
-    plan_name = unicode.words(name)[1..].join(" ")
+    plan_name = unicode.words(plain_form(name))[1..].join(" ")
     @plans[plan_key] = Plan { name: plan_name, allowance: read_amount<Hundredths>(name, value) }
   } else {
     fail BadRecord { message: "\"{name}\" isn't {hookup_fee}, {per_mile} or plan NAME" }
