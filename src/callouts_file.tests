@@ -112,6 +112,11 @@ test "a header is required, and callouts aren't" {
     == ["1: the header lacks plan, repeats miles"]
 }
 
+test "a file whose lines end in NEL isn't taken for a header alone" {
+  expect problems("{columns},note\u{85}C1,{tow_cells},late\u{85}")
+    == ["1: the header runs on into a callout: lines should end with LF or CR LF"]
+}
+
 test "every bad record is reported with its line" {
   text = """
     {columns}

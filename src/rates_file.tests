@@ -77,3 +77,8 @@ test "any spelling of the settings gives the same rates and plan" (seed: u32) {
   expect club.rates == Rates { hookup_fee: 7, per_mile: 7 }
   expect club.plans.map((_, plan) => plan.name.lower_ascii()) == ["plus rv-2"]
 }
+
+test "a comment that ends in a lone CR doesn't hide a new rate" {
+  expect problems("{settings.join("\n")}\n# From March\rrate per mile = 9")
+    == ["4: lines should end with LF or CR LF"]
+}
