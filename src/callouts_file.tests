@@ -1,7 +1,7 @@
 import random
 import ./incidents { Plan }
 import ./rates_file { read_club }
-import ./spellings { respell_name, respell_plate }
+import ./spellings { line_ends, respell_name, respell_plate }
 
 const columns = "id,member,plan,vehicle,fault,time,miles"
 
@@ -371,4 +371,16 @@ test "no cell of signs alone names a member, a vehicle or a fault" {
 test "one letter or digit, in any script, is name enough" {
   cells = tow_cells.replace(each("Ann", "V1", "belt"), each("x", "#7", "(ж)", "京", "٣"))
   expect read_all("{columns}\nC1,{cells}").size == 1
+}
+
+test "however its lines end, or even if they don't, a file is read whole or refused" {
+  ends = line_ends + [" ", ""]
+  at = each(0..=7)
+  lines = [Text(columns), "C1,{tow_cells}", "C2,{tow_cells}"].map(row => with_note(row, "note", at))
+  for first in ends {
+    for second in ends {
+      callouts = read_all("{lines[0]}{first}{lines[1]}{second}{lines[2]}") catch _ { continue }
+      expect callouts.size == 2
+    }
+  }
 }

@@ -1,5 +1,5 @@
 import random
-import ./spellings { respell_name }
+import ./spellings { line_ends, respell_name }
 
 fn problems(text: Str) -> List<Text> {
   _ = read_club(text) catch e { return e.problems.map(p => "{p.line else 0}: {p.message}") }
@@ -81,4 +81,9 @@ test "any spelling of the settings gives the same rates and plan" (seed: u32) {
 test "a comment that ends in a lone CR doesn't hide a new rate" {
   expect problems("{settings.join("\n")}\n# From March\rrate per mile = 9")
     == ["4: lines should end with LF or CR LF"]
+}
+
+test "however a comment ends, the setting after it is read or the rates are refused" {
+  club = read_club("{settings.join("\n")}\n# New{each(line_ends)}plan Plus = 9") catch _ { return }
+  expect club.plans.has("plus")
 }
