@@ -44,6 +44,8 @@
 - Two stray quotes would hide a callout. So in any column, a quoted cell with a line break counts as
   broken quoting if both its quotes stand alone, as ditto marks do, or if it has five or more
   commas and one of its pieces is a time or a plan.
+- Lines end with LF or CR LF. Any other line break inside a heading, a setting or a comment is
+  refused, and so is a heading that's a time, since either could hide a record.
 - Both prices and at least one plan have to be set, and nothing may be set twice.
 - Only the first mistake in each record is reported. A bad header or broken CSV quoting ends the
   checking there, and callouts aren't checked until the rates are good.

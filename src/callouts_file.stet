@@ -3,7 +3,10 @@ import csv
 import time
 import unicode
 import ./incidents { Breakdown, Callout }
-import ./input { BadFile, BadRecord, Problem, is_dash, name_key, plain_form, read_amount }
+import ./input {
+  BadFile, BadRecord, Problem, has_odd_line_end, is_dash, line_end_advice, name_key, plain_form,
+  read_amount,
+}
 import ./pricing { Hundredths }
 import ./rates_file { Club }
 
@@ -14,10 +17,17 @@ type Column = id | member | plan | vehicle | fault | time | miles
 // `positions` has a place in the row for every column.
 type Header { width: Size, positions: Map<Column, Size> }
 
+fn is_time(text: Str) -> Bool { time.parse(unicode.trim(text)) is not none }
+
 fn read_header(cells: [Text]) -> Header {
   claim if succeeds { result.width == cells.size }
   claim if succeeds {
     every column, at in result.positions { at < cells.size and is_heading_of(column, cells[at]) }
+  }
+
+  // Otherwise the callouts would pass for the headings of ignored columns.
+  if cells.any(cell => has_odd_line_end(cell) or is_time(cell)) {
+    fail BadRecord { message: "the header runs on into a callout: {line_end_advice}" }
   }
 
   names = cells.map(cell => name_key(cell))
@@ -146,9 +156,8 @@ fn is_between_dittos(cell: Str) -> Bool {
 
 // The callout may be a bad one, so it can lack two cells, and either its time or its plan.
 fn looks_like_callout(text: Str, club: Club) -> Bool {
-  text.count(",") >= Column.all.size - 2 and text.split_in(cell_ends).any(piece => {
-    time.parse(unicode.trim(piece)) is not none or club.plans.has(name_key(piece))
-  })
+  text.count(",") >= Column.all.size - 2
+    and text.split_in(cell_ends).any(piece => is_time(piece) or club.plans.has(name_key(piece)))
 }
 
 // To CSV, all that's between two stray quotes is one cell, as with ditto marks on two rows. In an

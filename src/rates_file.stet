@@ -6,7 +6,9 @@
 //     plan Basic = 5
 import unicode
 import ./incidents { Plan }
-import ./input { BadFile, BadRecord, Problem, name_key, plain_form, read_amount }
+import ./input {
+  BadFile, BadRecord, Problem, has_odd_line_end, line_end_advice, name_key, plain_form, read_amount,
+}
 import ./pricing { Cents, Dollars, Hundredths, Rates }
 
 // `plans` is keyed by `name_key`.
@@ -48,6 +50,11 @@ pub fn read_club(text: Str) -> Club {
   var draft = Draft {}, problems = List<Problem>()
   for index, raw_line in text.trim_prefix("\u{feff}").lines() {
     line = unicode.trim(raw_line)
+    if has_odd_line_end(line) {
+      problems.push(Problem { line: index + 1, message: line_end_advice })
+      continue
+    }
+
     if line.is_empty() or line.starts_with("#") { continue }
     draft.add(line, index + 1) catch e {
       problems.push(Problem { line: index + 1, message: e.message })

@@ -25,7 +25,16 @@ const dashes: List<Text> = [
 ]
 
 // All that Unicode counts as ending a line.
-pub const line_ends: List<Text> = ["\n", "\r\n", "\r", "\u{b}", "\u{c}", "\u{85}", "\u{2028}", "\u{2029}"]
+pub const line_ends: List<Text> = [
+  "\n",
+  "\r\n",
+  "\r",
+  "\u{b}",
+  "\u{c}",
+  "\u{85}",
+  "\u{2028}",
+  "\u{2029}",
+]
 
 fn one_of(choices: [Text], edit rng: Rng) -> Text { choices[rng.below(choices.size)] }
 
