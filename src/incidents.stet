@@ -174,6 +174,13 @@ pub fn adjudicate(callouts: [Callout], rates: Rates) -> List<Ruling> {
   claim every at, ruling in result { has_right_allowance(ruling, result[..at]) }
   claim every ruling in result { is_billed_right(ruling, rates) }
 
+  // Of two tows at one instant, the one with the lower id draws on the allowance first.
+  claim every at in 1..result.size {
+    if result[at - 1].callout.time == result[at].callout.time {
+      result[at - 1].callout.id <= result[at].callout.id
+    }
+  }
+
   // However many tows an incident has, the club never covers more than one allowance.
   claim every at, ruling in result {
     covered_in(result, at) <= ruling.callout.plan.allowance.units

@@ -85,10 +85,14 @@ fn run(options: Options) {
 
 // Prints one line on standard error, with any control characters escaped, and returns the code.
 fn report_error(exit_code: u8, message: Str) -> u8 {
+  claim result == exit_code
+
   io.report(exit_code, "towcover: {system.unquoted_line(message)}")
 }
 
 fn report_refusal(file: Str, bad: BadFile) -> u8 {
+  claim result == 1
+
   for problem in bad.problems {
     place = if problem.line is some(line) { "{file}:{line}" } else { "{file}" }
     _ = report_error(1, "{place}: {problem.message}")
@@ -103,6 +107,10 @@ fn report_refusal(file: Str, bad: BadFile) -> u8 {
 fn main() -> u8 {
   claim never uses Stdout except [run, cli.read, cli.report]
   claim run.calls.size <= 1
+
+  // Good arguments always lead to a run, and the exit code is 0 just when that run billed everyone.
+  claim after cli.read<Options>(_, _, _, _, _) returned parsed { run(parsed) called }
+  claim if run called { (result == 0) == (run returned _) }
 
   options = cli.read<Options>("towcover") catch e { return cli.report(e) }
   run(options) catch failure {
