@@ -10,11 +10,19 @@
 - **Can an incident span two files?** A run knows only the file that it's given. A repeat whose first
   tow is in another file would get a fresh allowance, so a file has to hold whole incidents.
 - **Does the club have a list of faults?** We take any words, so "battery" and "dead battery" are
-  different faults, and each gets its own allowance.
+  different faults, and each gets its own allowance. "Same", "ditto" and "N/A" are taken as names
+  too, of a fault or a vehicle. With a list, we could refuse any other fault.
 - **Should names that only look alike match?** We say no. `O` and `0`, a Latin and a Cyrillic `A`,
   `AB.123` and `AB123`, and "flat-tire", "flat tire" and "flat tire." all differ, so each gets its
   own allowance. Case follows Unicode's default rules, by which the Turkish faults "ARIZA" and
   "arıza" differ too. Matching more could deny a different vehicle or fault its own allowance.
+- **Do clerks need notes of several lines?** We allow them, so we have to guess when stray quotes
+  have swallowed a callout (see below). The guess can refuse a real note, and can miss a row whose
+  time and plan are both bad, or that lacks over two cells. One line for each callout would be exact.
+- **Should a file have to end with a line break?** We say no, as CSV does. So a file that was cut off
+  inside its last cell can be accepted, and `112.25` miles billed as `11`.
+- **Is any tow too long, or any date too far off, to believe?** We set no limit. An odometer reading
+  is billed as miles, and a repeat with a mistyped year gets a fresh allowance.
 
 ## What must always hold
 1. A repeat tow never gets a fresh allowance. All the tows of an incident together get no more than

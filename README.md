@@ -44,7 +44,7 @@ If any record is bad, nothing is billed, since skipping a first tow would give i
 allowance. The bad records are listed on standard error, by file and line.
 
 The exit code is 0 if everything was billed, 1 for bad records, 2 for wrong arguments or a file that
-can't be read, and 3 if the output couldn't be written.
+can't be read, and 3 if the output couldn't be written. A closed pipe, as with `| head`, gives 141.
 
 ## What's proved, and what's only tested
 The proofs cover runs that finish. They don't rule out a crash, such as running out of memory.
@@ -55,16 +55,17 @@ The proofs cover runs that finish. They don't rule out a crash, such as running 
 - No two callouts have the same id, and each one's cost is small enough to count exactly.
 
 That doesn't say which files are accepted. It's only tested that good files are, that each bad
-record is found and reported on its line, and that stray quotes don't join two callouts into one
-row. Reading the rates file is only tested.
+record is found and reported on its line, and that ditto marks and odd line endings hide no
+callout. Other stray quotes are caught by a rule of thumb, which a badly damaged row can escape
+(see NOTES.md). Reading the rates file is only tested.
 
-**Matching.** The proofs take vehicles, faults, plan names and headings in the form that's compared.
+**Matching.** The proofs take ids, vehicles, faults, plans and headings in the form that's compared.
 Finding that form is only tested: drawn spellings of one plate or fault match, and those of
 different ones don't. Plates are also tried with every space, dash and invisible character in
 Unicode.
 
 **Ruling.** It's proved, for any callouts and rates, that:
-- Each callout gets exactly one ruling, and allowances are spent in time order.
+- Each callout gets exactly one ruling, and allowances are spent in time order. Ids break a tie.
 - A repeat tow joins its incident and gets only what's left. No incident is covered for more miles
   than its first tow's plan allows.
 - Every other tow opens an incident, with its plan's full allowance.
@@ -72,20 +73,21 @@ Unicode.
   shares add up to the cost.
 - Shuffling the callouts changes no ruling.
 
-That no amount is negative is checked on every run. That ids break a tie in time is only tested.
+That no amount is negative is checked on every run.
 
 **Printing.** It's proved that:
 - No statement is printed unless both files were accepted.
 - A run that bills prints one statement for each callout that was read, in time order, and nothing
   else on standard output but the blank lines between them.
+- When it's asked to bill, it exits with 0 only if every statement was printed.
 - A statement's first line has its own callout's id, member, two shares and cost.
 - Its third line is true. "Repeat of" names the first tow of its incident. "No earlier tow" means
   that the file has none of that vehicle for that fault. "Over 48 hours since" names the tow that
   opened the last such incident, which was over 48 hours before.
 
 A statement's other lines, which give the tow, the allowance and the miles that each side pays for,
-are only tested. So are the way that times are written, the error messages and the exit codes. One
-test compares the command's whole output with a plain model's, on drawn rates, tows, spellings and
-time zones.
+are only tested. So are the way that times are written, that no name adds a line to a statement,
+the error messages and which code each failure exits with. One test compares the command's whole
+output with a plain model's, on drawn rates, tows, spellings and time zones.
 
 A million callouts took 3 to 6 seconds and 750 MB.
