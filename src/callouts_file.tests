@@ -71,9 +71,13 @@ test "no other sign or digit is ignored in a plate, and none at all in a fault" 
   }
 }
 
-fn breakdown_of(vehicle: Str, fault: Str) -> Breakdown {
+fn file_with(vehicle: Str, fault: Str) -> Text {
   quoted = `"` + fault.replace(`"`, `""`) + `"`
-  read_all("{columns}\nC1,Ann,Basic,{vehicle},{quoted},2027-01-04T09:30:00Z,3")[0].breakdown
+  "{columns}\nC1,Ann,Basic,{vehicle},{quoted},2027-01-04T09:30:00Z,3"
+}
+
+fn breakdown_of(vehicle: Str, fault: Str) -> Breakdown {
+  read_all(file_with(vehicle, fault))[0].breakdown
 }
 
 // Each is in the form that's compared, so two different strings of them are two different names.
@@ -87,17 +91,30 @@ fn random_word(letters: Str, edit rng: random.Rng) -> Text {
   word
 }
 
+fn is_only_signs(name: Str) -> Bool { name.bytes.all(byte => `./-'" `.bytes.has(byte)) }
+
 // Getting back the very name that was drawn shows both that its spellings match each other, and
 // that they match no spelling of another name.
-test "any spelling of a plate or a fault is read as that one, and as no other" (seed: u32) {
+fn check_spellings(seed: u32) {
   var rng = random.new(seed)
   vehicle = random_word(plate_letters, edit rng)
   fault = List.filled_by(1 + rng.below(4), _ => random_word(fault_letters, edit rng)).join(" ")
   for _ in 0..5 {
     spelled = (respell_plate(vehicle, edit rng), respell_name(fault, edit rng))
-    expect breakdown_of(spelled.0, spelled.1) == Breakdown { vehicle, fault }
+    if is_only_signs(vehicle) or is_only_signs(fault) {
+      column = if is_only_signs(vehicle) { "vehicle" } else { "fault" }
+      expect problems(file_with(spelled.0, spelled.1)) == ["2: {column} has no letter or digit"]
+    } else {
+      expect breakdown_of(spelled.0, spelled.1) == Breakdown { vehicle, fault }
+    }
   }
 }
+
+test "any spelling of a plate or a fault is read as that one, and as no other" (seed: u32) {
+  check_spellings(seed)
+}
+
+test "a drawn plate of signs alone is refused in any spelling" { check_spellings(1529886418) }
 
 test "names that are only alike don't match" {
   plate = each("B0A1", "BOAI", "OBA1", "BOA01", "BOOA1", "BÖA1", "BO\u{410}1")
