@@ -1,17 +1,6 @@
 # Notes
 
 ## Open questions for the owner
-- **Where does a member's plan come from?** The spec doesn't say. Each callout names the plan that
-  its member held at the time, in a `plan` column. It also has an `id`, so that a bill can be traced.
-- **Is a tow at exactly 48 hours a repeat?** We say yes. Any later is a new incident.
-- **What if two members, or two plans, share an incident?** The spec defines a repeat by vehicle and
-  fault alone. So it's one incident, the first tow's plan sets the allowance, and each tow's excess
-  is owed by the member who called for that tow.
-- **Can an incident span two files?** A run knows only the file that it's given. A repeat whose first
-  tow is in another file would get a fresh allowance, so a file has to hold whole incidents.
-- **Does the club have a list of faults?** We take any words, so "battery" and "dead battery" are
-  different faults, and each gets its own allowance. "Same", "ditto" and "N/A" are taken as names
-  too, of a fault or a vehicle. With a list, we could refuse any other fault.
 - **Should names that only look alike match?** We say no. `O` and `0`, a Latin and a Cyrillic `A`,
   `AB.123` and `AB123`, and "flat-tire", "flat tire" and "flat tire." all differ, so each gets its
   own allowance. Case follows Unicode's default rules, by which the Turkish faults "ARIZA" and
@@ -19,10 +8,7 @@
 - **Do clerks need notes of several lines?** We allow them, so we have to guess when stray quotes
   have swallowed a callout (see below). The guess can refuse a real note, and can miss a row whose
   time and plan are both bad, or that lacks over two cells. One line for each callout would be exact.
-- **Should a file have to end with a line break?** We say no, as CSV does. So a file that was cut off
-  inside its last cell can be accepted, and `112.25` miles billed as `11`.
-- **Is any tow too long, or any date too far off, to believe?** We set no limit. An odometer reading
-  is billed as miles, and a repeat with a mistyped year gets a fresh allowance.
+- **Is any tow too long to believe?** We set no limit, so an odometer reading is billed as miles.
 
 ## What must always hold
 1. A repeat tow never gets a fresh allowance. All the tows of an incident together get no more than
@@ -37,6 +23,11 @@
 7. Each callout in an accepted file is printed exactly once, with its own amounts and true reasons.
 
 ## Other rules
+- Each callout has its own `id`, and names the `plan` that its member held at the time.
+- An incident's first tow sets its allowance, whoever calls for a repeat and whatever their plan.
+  Each tow's excess is owed by the member who called for that tow.
+- A file has to hold whole incidents, since a run knows no other file.
+- There's no list of faults. Any words are taken as a name, even "same", "ditto" or "N/A".
 - Faults, plans, column names and settings match whatever their case, extra spaces or invisible
   characters. Curly quotes, any dash, an ellipsis and full-width characters match their plain forms.
   Vehicles also ignore all spaces, dashes and minus signs, so `abc-123` is `ABC 123`. A statement
@@ -44,7 +35,8 @@
 - Tows at the same instant are taken in the order of their ids, compared as text, so `C10` comes
   before `C9`. Two records that differ only in id are billed as two tows.
 - Two ids are the same if they'd match as faults, except that their case counts.
-- Times are compared to the microsecond, and aren't checked against today's date.
+- A tow at exactly 48 hours is a repeat. Times are compared to the microsecond, and finer digits are
+  dropped. There's no limit on dates, so a mistyped year opens another incident.
 - A tow of 0 miles costs the hookup fee, and can open an incident.
 - Blank rows are skipped, and spaces around a cell are dropped. A blank cell, or one with a line
   break or a control character, makes a bad record, unless its column is ignored.
@@ -54,6 +46,7 @@
   commas and one of its pieces is a time or a plan.
 - Lines end with LF or CR LF. Any other line break inside a heading, a setting or a comment is
   refused, and so is a heading that's a time, since either could hide a record.
+- A file needn't end with a line break, since some spreadsheets write none.
 - Both prices and at least one plan have to be set, and nothing may be set twice.
 - Only the first mistake in each record is reported. A bad header or broken CSV quoting ends the
   checking there, and callouts aren't checked until the rates are good.

@@ -26,6 +26,9 @@ Both are UTF-8. Miles and dollars are plain numbers with up to two decimal place
 Each `id` is unique, `plan` is one from the rates file, and `time` ends with an offset or `Z`.
 A run knows only its own file, so **include the first tow of every incident that's in it.**
 
+A file needn't end with a line break, so **one that was cut short can't always be detected.** If it
+ends partway through `112.25`, that tow may be billed as 11 miles.
+
 **Rates** give the two prices, and the miles that each plan covers per incident.
 
     # Lines like this one are comments.
