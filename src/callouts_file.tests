@@ -4,10 +4,9 @@ import ./rates_file { read_club }
 import ./spellings { line_ends, respell_name, respell_plate }
 
 const columns = "id,member,plan,vehicle,fault,time,miles"
+const rates = "hookup fee = 65\nrate per mile = 4.50\nplan Basic = 5\nplan Plus = 100\n"
 
-fn read_all(text: Str) -> List<Callout> {
-  read_callouts(text, read_club("hookup fee = 65\nrate per mile = 4.50\nplan Basic = 5"))
-}
+fn read_all(text: Str) -> List<Callout> { read_callouts(text, read_club(rates)) }
 
 fn problems(text: Str) -> List<Text> {
   _ = read_all(text) catch e { return e.problems.map(p => "{p.line else 0}: {p.message}") }
@@ -215,6 +214,30 @@ test "stray quotes can't swallow a first tow whose time has no offset" {
     ",C2,{tow_cells}
     """
   expect problems(text) == ["2: a quote runs on into another callout, so the rest wasn't checked"]
+}
+
+const open_quote = "a quote isn't closed, so the rest wasn't checked: each row has to be one line"
+
+const odd_line_end = "a cell has a line break, so the rest wasn't checked: "
+  + "each row has to be one line, and lines should end with LF or CR LF"
+
+test "stray quotes can't swallow a callout whose plan and time are both bad" {
+  text = """
+    {columns},notes
+    C1,Bob,Plus,XYZ 789,brakes,2027-01-02T08:00:00Z,2,"see below
+    C2,Ann,Basci,ABC 123,battery,2027-01-02 09:00,5,rim 17"
+    C3,Ann,Basic,ABC 123,battery,2027-01-02T15:00:00Z,5,
+    """
+  expect problems(text) == ["2: {open_quote}"]
+}
+
+test "ditto marks can't swallow a callout after a lone CR" {
+  text = """
+    {columns},notes
+    C1,Bob,Plus,XYZ 789,brakes,2027-01-02T08:00:00Z,2,"\rC2,Ann,Basic,ABC 123,battery,2027-01-02T09:00:00Z,5,"
+    C3,Ann,Basic,ABC 123,battery,2027-01-02T15:00:00Z,5,
+    """
+  expect problems(text) == ["2: {odd_line_end}"]
 }
 
 test "a ditto mark that a spreadsheet has quoted isn't a fault" {
