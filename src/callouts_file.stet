@@ -192,8 +192,13 @@ fn next_row(edit reader: csv.Reader, club: Club) -> Bool {
 
 // Returns every callout or fails. Skipping a bad one could give its repeat a fresh allowance.
 pub fn read_callouts(text: Str, club: Club) -> List<Callout> {
-  spec rows = filled_rows(csv.without_bom(text, true))
+  // Each line below the header is blank or is one callout, and no other line hides inside it.
+  spec rows = filled_lines(text.lines())
   claim if succeeds { result.size == rows.size - 1 }
+  claim if succeeds {
+    every line in text.lines() { not has_odd_line_end(line) }
+  }
+
   claim if succeeds {
     every at, callout in result { is_read_from(callout, rows[at + 1], rows[0], club) }
   }

@@ -424,3 +424,26 @@ test "however its lines end, or even if they don't, a file is read whole or refu
     }
   }
 }
+
+// The break is at the start of a cell, inside it or at its end, in the header, a callout or a row
+// that's otherwise blank.
+test "a line break of any kind, in any cell, is refused on the line where its row starts" {
+  line_end = each(line_ends)
+  message = if line_end.ends_with("\n") { open_quote } else { odd_line_end }
+  rows: List<Text> = ["{columns},note", "C1,{tow_cells},late", ",,,,,,,", "C2,{tow_cells},"]
+  for n, row in rows {
+    cells = row.split(',').map(cell => Text(cell))
+    for at, cell in cells {
+      for cut in 0..=cell.size {
+        var broken = copy cells, lines = copy rows
+        broken[at] = "\"{cell[..cut]}{line_end}{cell[cut..]}\""
+        lines[n] = broken.join(",")
+        expect problems(lines.join("\n")) == ["{n + 1}: {message}"]
+
+        // Without its quotes, an LF just ends the row.
+        if line_end.ends_with("\n") { continue }
+        expect problems(lines.join("\r\n").replace(`"`, "")) == ["{n + 1}: {message}"]
+      }
+    }
+  }
+}

@@ -7,6 +7,11 @@ spec fn is_blank_row(cells: [List<u8>]) -> Bool {
   }
 }
 
+// Each line is one row, with the cells that the CSV standard gives it. Blank rows are left out.
+spec fn filled_lines(lines: [Str]) -> List<List<List<u8>>> {
+  lines.map(line => csv.cells_of(line.bytes, ',')).filter(row => not is_blank_row(row))
+}
+
 // The rows of `text` as the CSV standard defines them, without the blank ones.
 spec fn filled_rows(text: [u8]) -> List<List<List<u8>>> {
   csv.table_of(text, ',').filter(row => not is_blank_row(row))
