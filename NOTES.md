@@ -5,9 +5,6 @@
   `AB.123` and `AB123`, and "flat-tire", "flat tire" and "flat tire." all differ, so each gets its
   own allowance. Case follows Unicode's default rules, by which the Turkish faults "ARIZA" and
   "arıza" differ too. Matching more could deny a different vehicle or fault its own allowance.
-- **Do clerks need notes of several lines?** We allow them, so we have to guess when stray quotes
-  have swallowed a callout (see below). The guess can refuse a real note, and can miss a row whose
-  time and plan are both bad, or that lacks over two cells. One line for each callout would be exact.
 - **Is any tow too long to believe?** We set no limit, so an odometer reading is billed as miles.
 
 ## What must always hold
@@ -21,6 +18,7 @@
 5. Shuffling the callouts changes nobody's bill.
 6. Nobody is billed from a file with a bad record, since that record could be another's first tow.
 7. Each callout in an accepted file is printed exactly once, with its own amounts and true reasons.
+8. In an accepted file, each line below the header is a blank row or is billed as exactly one callout.
 
 ## Other rules
 - Each callout has its own `id`, and names the `plan` that its member held at the time.
@@ -38,15 +36,13 @@
 - A tow at exactly 48 hours is a repeat. Times are compared to the microsecond, and finer digits are
   dropped. There's no limit on dates, so a mistyped year opens another incident.
 - A tow of 0 miles costs the hookup fee, and can open an incident.
-- Blank rows are skipped, and spaces around a cell are dropped. A blank cell, or one with a line
-  break or a control character, makes a bad record, unless its column is ignored.
+- Blank rows are skipped, and spaces around a cell are dropped. A blank cell, or one with a control
+  character, makes a bad record, unless its column is ignored.
 - A member, a vehicle or a fault needs a letter or a digit, so a ditto mark or `?` is a bad record.
-- Two stray quotes would hide a callout. So in any column, a quoted cell with a line break counts as
-  broken quoting if both its quotes stand alone, as ditto marks do, or if it has five or more
-  commas and one of its pieces is a time or a plan.
-- Lines end with LF or CR LF. Any other line break inside a heading, a setting or a comment is
-  refused, and so is a heading that's a time, since either could hide a record.
+- Lines end with LF or CR LF. A lone CR, a vertical tab, a form feed, NEL, U+2028 and U+2029 count as
+  line breaks too, and are refused anywhere in either file, except at the edge of a line of the rates.
+- A heading that's a time is refused, since the header may have run on into a callout.
 - A file needn't end with a line break, since some spreadsheets write none.
 - Both prices and at least one plan have to be set, and nothing may be set twice.
-- Only the first mistake in each record is reported. A bad header or broken CSV quoting ends the
-  checking there, and callouts aren't checked until the rates are good.
+- Only the first mistake in each record is reported. A bad header, a line break in a cell or broken
+  CSV quoting ends the checking there, and callouts aren't checked until the rates are good.

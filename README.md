@@ -26,6 +26,9 @@ Both are UTF-8. Miles and dollars are plain numbers with up to two decimal place
 Each `id` is unique, `plan` is one from the rates file, and `time` ends with an offset or `Z`.
 A run knows only its own file, so **include the first tow of every incident that's in it.**
 
+**Each row is one line.** A quoted cell may have commas and doubled quotes, but a line break of any
+kind is a bad record, even in a heading or a note.
+
 A file needn't end with a line break, so **one that was cut short can't always be detected.** If it
 ends partway through `112.25`, that tow may be billed as 11 miles.
 
@@ -53,14 +56,13 @@ can't be read, and 3 if the output couldn't be written. A closed pipe, as with `
 The proofs cover runs that finish. They don't rule out a crash, such as running out of memory.
 
 **Reading.** It's proved that if the callouts file is accepted:
-- Each CSV row below the header, unless it's blank, becomes exactly one callout. Its values come
-  from that row's cells, under the right headings.
+- Each line below the header, unless its cells are blank, becomes exactly one callout. Its values
+  come from that line's cells, under the right headings.
 - No two callouts have the same id, and each one's cost is small enough to count exactly.
 
 That doesn't say which files are accepted. It's only tested that good files are, that each bad
-record is found and reported on its line, and that ditto marks and odd line endings hide no
-callout. Other stray quotes are caught by a rule of thumb, which a badly damaged row can escape
-(see NOTES.md). Reading the rates file is only tested.
+record is found and reported on its line, and that every kind of line break in a cell is refused.
+Reading the rates file is only tested.
 
 **Matching.** The proofs take ids, vehicles, faults, plans and headings in the form that's compared.
 Finding that form is only tested: drawn spellings of one plate or fault match, and those of

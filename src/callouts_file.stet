@@ -26,7 +26,7 @@ fn read_header(cells: [Text]) -> Header {
   }
 
   // Otherwise the callouts would pass for the headings of ignored columns.
-  if cells.any(cell => has_odd_line_end(cell) or is_time(cell)) {
+  if cells.any(cell => is_time(cell)) {
     fail BadRecord { message: "the header runs on into a callout: {line_end_advice}" }
   }
 
@@ -118,6 +118,7 @@ fn read_callout(
   }
 
   claim every used, _ in old id_lines { id_lines.has(used) }
+  claim if succeeds { club.rates.cost(result.miles) is not none }
 
   if row.size != header.width {
     fail BadRecord { message: "expected {header.width} cells, but found {row.size}" }
@@ -146,48 +147,53 @@ fn read_callout(
   Callout { time: towed_at, id, member, plan, breakdown: Breakdown { vehicle, fault }, miles }
 }
 
-const cell_ends = ascii_set(",\r\n")
+const one_line_rule = "each row has to be one line"
 
-// A ditto mark is a whole cell, so what's between two has a cell's edge at each end.
-fn is_between_dittos(cell: Str) -> Bool {
-  [first, .., last] = cell.bytes else return false
-  cell_ends.has(first) and cell_ends.has(last) and (first == ',' or last == ',')
-}
+// CSV is given one line at a time, so that no stray quote can take in the next line.
+fn read_row(line: Str) -> List<Text> {
+  claim if succeeds { has_cells(result, csv.cells_of(line.bytes, ',')) }
+  claim if succeeds { not has_odd_line_end(line) }
 
-// The callout may be a bad one, so it can lack two cells, and either its time or its plan.
-fn looks_like_callout(text: Str, club: Club) -> Bool {
-  text.count(",") >= Column.all.size - 2
-    and text.split_in(cell_ends).any(piece => is_time(piece) or club.plans.has(name_key(piece)))
-}
-
-// To CSV, all that's between two stray quotes is one cell, as with ditto marks on two rows. In an
-// ignored column, that would lose a tow.
-fn hides_a_row(cell: Str, club: Club) -> Bool {
-  cell.has('\n') and (is_between_dittos(cell) or looks_like_callout(cell, club))
-}
-
-// Moves to the next row that isn't blank. Spreadsheets write an empty row as a line of commas.
-fn next_row(edit reader: csv.Reader, club: Club) -> Bool {
-  proved require reads_commas(reader)
-  claim reads_commas(reader)
-  spec unread = filled_rows((old reader).remaining())
-  claim if succeeds { result == (unread.size > 0) }
-  claim if succeeds and result {
-    has_cells(reader.row, unread[0]) and filled_rows(reader.remaining()) == unread[1..]
-  }
-
-  while reader.next() {
-    invariant reads_commas(reader)
-    invariant filled_rows(reader.remaining()) == unread
-
-    if reader.row.any(cell => hides_a_row(cell, club)) {
-      fail BadRecord { message: "a quote runs on into another callout, so the rest wasn't checked" }
+  if has_odd_line_end(line) {
+    fail BadRecord {
+      message: "a cell has a line break, so the rest wasn't checked: {one_line_rule}, and {line_end_advice}",
     }
-
-    if not reader.row.all(cell => cell.is_blank()) { return true }
   }
 
-  false
+  // Unlike `csv.reader`, this doesn't take each line for the start of a file, and drop its BOM.
+  var reader = csv.reader_with_blank_lines(line, ',')
+  has_row = reader.next() catch e {
+    message = "{e.kind.message()}, so the rest wasn't checked"
+    fail BadRecord {
+      message: if e.kind is :unclosed_quote { "{message}: {one_line_rule}" } else { message },
+    }
+  }
+
+  if has_row { reader.row } else { [""] }
+}
+
+// Returns the next row that isn't blank. Spreadsheets write an empty row as a line of commas.
+// `line` counts the lines that have been read, so it ends as the number of that row's line.
+fn next_row(lines: [Str], edit line: Size) -> List<Text>? {
+  proved require line <= lines.size and hide_no_line(lines[..line])
+  claim if succeeds { line <= lines.size and hide_no_line(lines[..line]) }
+  spec unread = filled_lines(lines[old line..])
+  claim if succeeds { (result is none) == (unread.size == 0) }
+  claim if succeeds and result is none { hide_no_line(lines) }
+  claim if succeeds and result is some(row) {
+    has_cells(row, unread[0]) and filled_lines(lines[line..]) == unread[1..]
+  }
+
+  while line < lines.size {
+    invariant line <= lines.size and hide_no_line(lines[..line])
+    invariant filled_lines(lines[line..]) == unread
+
+    line += 1
+    row = read_row(lines[line - 1])
+    if not row.all(cell => cell.is_blank()) { return row }
+  }
+
+  none
 }
 
 // Returns every callout or fails. Skipping a bad one could give its repeat a fresh allowance.
@@ -195,10 +201,7 @@ pub fn read_callouts(text: Str, club: Club) -> List<Callout> {
   // Each line below the header is blank or is one callout, and no other line hides inside it.
   spec rows = filled_lines(text.lines())
   claim if succeeds { result.size == rows.size - 1 }
-  claim if succeeds {
-    every line in text.lines() { not has_odd_line_end(line) }
-  }
-
+  claim if succeeds { hide_no_line(text.lines()) }
   claim if succeeds {
     every at, callout in result { is_read_from(callout, rows[at + 1], rows[0], club) }
   }
@@ -215,15 +218,18 @@ pub fn read_callouts(text: Str, club: Club) -> List<Callout> {
     }
   }
 
-  var reader = csv.reader(text, ',')
+  lines = text.lines()
+  var line: Size = 0
   var callouts = List<Callout>(), problems = List<Problem>(), id_lines = Map<Text, Int>()
   {
-    if not next_row(edit reader, club) { fail BadRecord { message: "there's no header row" } }
-    header = read_header(reader.row)
+    headings = next_row(lines, edit line)
+      else fail BadFile { problems: [Problem { line: 1, message: "there's no header row" }] }
+
+    header = read_header(headings)
     spec var done = 1
-    while next_row(edit reader, club) {
-      invariant reads_commas(reader)
-      invariant 1 <= done <= rows.size and filled_rows(reader.remaining()) == rows[done..]
+    while next_row(lines, edit line) is some(row) {
+      invariant line <= lines.size and hide_no_line(lines[..line])
+      invariant 1 <= done <= rows.size and filled_lines(lines[line..]) == rows[done..]
       invariant callouts.size + problems.size == done - 1
       invariant if problems.is_empty() {
         every at, callout in callouts { is_read_from(callout, rows[at + 1], rows[0], club) }
@@ -235,18 +241,12 @@ pub fn read_callouts(text: Str, club: Club) -> List<Callout> {
       }
 
       spec done += 1
-      callouts.push(read_callout(reader.row, reader.line, header, club, edit id_lines)) catch e {
-        problems.push(Problem { line: reader.line, message: e.message })
+      callouts.push(read_callout(row, line, header, club, edit id_lines)) catch e {
+        problems.push(Problem { line, message: e.message })
       }
     }
-  } catch e {
-    problems.push(match e {
-      BadRecord(bad) => Problem { line: reader.line, message: bad.message }
-      csv.ParseError(bad) => Problem {
-        line: bad.line,
-        message: "{bad.kind.message()}, so the rest wasn't checked",
-      }
-    })
+  } catch BadRecord(bad) {
+    problems.push(Problem { line, message: bad.message })
   }
 
   if not problems.is_empty() { fail BadFile { problems } }

@@ -6,6 +6,11 @@ import ./spellings { line_ends, respell_name, respell_plate }
 const columns = "id,member,plan,vehicle,fault,time,miles"
 const rates = "hookup fee = 65\nrate per mile = 4.50\nplan Basic = 5\nplan Plus = 100\n"
 
+const open_quote = "a quote isn't closed, so the rest wasn't checked: each row has to be one line"
+
+const odd_line_end = "a cell has a line break, so the rest wasn't checked: "
+  + "each row has to be one line, and lines should end with LF or CR LF"
+
 fn read_all(text: Str) -> List<Callout> { read_callouts(text, read_club(rates)) }
 
 fn problems(text: Str) -> List<Text> {
@@ -15,7 +20,7 @@ fn problems(text: Str) -> List<Text> {
 
 test "columns are found by name in a spreadsheet's export" {
   text = "\u{feff}Miles,Time,Note,Fault,Vehicle,Plan,Member, ID\r\n,,,,,,,\r\n"
-    + "12.5,1970-01-01 01:00:00-05:00,\"two\nlines\",Flat  Tire,abc-123,BASIC,\"Lee, Ann\", C1\r\n"
+    + "12.5,1970-01-01 01:00:00-05:00,\"17\"\", bent\",Flat  Tire,abc-123,BASIC,\"Lee, Ann\", C1\r\n"
   expect read_all(text) == [
     Callout {
       time: Moment.epoch() + 6h,
@@ -123,14 +128,13 @@ test "names that are only alike don't match" {
 
 test "a header is required, and callouts aren't" {
   expect read_all(columns) == []
-  expect problems("") == ["1: there's no header row"]
+  expect problems(each("", "\n\n", ",,\n,,\n")) == ["1: there's no header row"]
   expect problems("id,member,vehicle,fault,time,miles,Miles\nx")
     == ["1: the header lacks plan, repeats miles"]
 }
 
 test "a file whose lines end in NEL isn't taken for a header alone" {
-  expect problems("{columns},note\u{85}C1,{tow_cells},late\u{85}")
-    == ["1: the header runs on into a callout: lines should end with LF or CR LF"]
+  expect problems("{columns},note\u{85}C1,{tow_cells},late\u{85}") == ["1: {odd_line_end}"]
 }
 
 test "every bad record is reported with its line" {
@@ -145,7 +149,7 @@ test "every bad record is reported with its line" {
     e,Ann,Basic,V1,\u{200b},2027-01-04T09:30:00Z,3
     f,Ann,Basic,V1,belt,2027-01-04T09:30:00,3
     g,Ann,Basic,V1,belt,2027-02-29T09:30:00Z,3
-    h,"Ann\nLee",Basic,V1,belt,2027-01-04T09:30:00Z,3
+    h,"Ann\tLee",Basic,V1,belt,2027-01-04T09:30:00Z,3
     i,Ann,Basic,V1,belt,2027-01-04T09:30:00Z,1,200
     j,Ann
     k,Ann,Basic,V1,belt,2027-01-04T09:30:00Z,90000000000000000
@@ -164,10 +168,10 @@ test "every bad record is reported with its line" {
     "9: time \"2027-01-04T09:30:00\" {advice}",
     "10: time \"2027-02-29T09:30:00Z\" {advice}",
     "11: member has a line break or a control character",
-    "13: expected 7 cells, but found 8",
-    "14: expected 7 cells, but found 2",
-    "15: the cost of 90000000000000000.00 miles is too large to count",
-    "17: a quote isn't closed, so the rest wasn't checked",
+    "12: expected 7 cells, but found 8",
+    "13: expected 7 cells, but found 2",
+    "14: the cost of 90000000000000000.00 miles is too large to count",
+    "16: {open_quote}",
   ]
 }
 
@@ -198,13 +202,11 @@ test "stray quotes in an ignored column can't swallow a callout" {
     with_note(row, if n == opens or n == closes { `"` } else { "note" }, at)
   })
 
-  expect problems(lines.join(each("\n", "\r\n")))
-    == ["{opens + 1}: a quote runs on into another callout, so the rest wasn't checked"]
+  expect problems(lines.join(each("\n", "\r\n"))) == ["{opens + 1}: {open_quote}"]
 }
 
 test "nor can one that opens in the header" {
-  expect problems("{columns},\"note\nC1,{tow_cells},\"")
-    == ["1: a quote runs on into another callout, so the rest wasn't checked"]
+  expect problems("{columns},\"note\nC1,{tow_cells},\"") == ["1: {open_quote}"]
 }
 
 test "stray quotes can't swallow a first tow whose time has no offset" {
@@ -213,13 +215,8 @@ test "stray quotes can't swallow a first tow whose time has no offset" {
     ",C1,Ann,Basic,V1,belt,2027-01-04T08:00:00,5
     ",C2,{tow_cells}
     """
-  expect problems(text) == ["2: a quote runs on into another callout, so the rest wasn't checked"]
+  expect problems(text) == ["2: {open_quote}"]
 }
-
-const open_quote = "a quote isn't closed, so the rest wasn't checked: each row has to be one line"
-
-const odd_line_end = "a cell has a line break, so the rest wasn't checked: "
-  + "each row has to be one line, and lines should end with LF or CR LF"
 
 test "stray quotes can't swallow a callout whose plan and time are both bad" {
   text = """
@@ -245,16 +242,26 @@ test "a ditto mark that a spreadsheet has quoted isn't a fault" {
   expect problems("{columns}\nC1,{tow_cells}\nC2,{ditto}") == ["3: fault has no letter or digit"]
 }
 
-test "a note may still have line breaks, commas or a time" {
+test "a note may have commas, quotes or a time, but not even an honest line break" {
   note = each(
     "a,b,c,d\ne,f,g,h,i",
     "called at\n2027-01-04T09:00:00Z",
-    "as,C0,{tow_cells}",
+    "as,C0,\n{tow_cells}",
     "plan:\nBasic",
     "\nlate, cold\n",
     "Joe's, 1 Elm St, Troy, NY\nThanks,",
+    "keys in\nglovebox",
+    "rim 17\"\",\nbent",
   )
-  expect read_all("{columns},note\nC1,{tow_cells},\"{note}\"").size == 1
+  above = "{columns},note\nC1,{tow_cells},"
+  expect read_all("{above}\"{note.replace("\n", "")}\"").size == 1
+  expect problems("{above}\"{note}\"") == ["2: {open_quote}"]
+}
+
+test "broken quoting within a line is reported, after the bad records above it" {
+  (note, kind) = each((`rim 17"`, csv.ErrorKind.bare_quote), (`"a"b`, :text_after_quote))
+  expect problems("{columns},note\nC1\n\nC2,{tow_cells},{note}\nC3")
+    == ["2: expected 8 cells, but found 1", "4: {kind.message()}, so the rest wasn't checked"]
 }
 
 type Flaw = blank(Column) | control(Column) | bad_plan | bad_time | bad_miles | short | long
@@ -265,7 +272,7 @@ fn row_text(cells: [Text], order: [Int], edit rng: random.Rng) -> Text {
   order
     .map(at => {
       cell = cells[at]
-      needs_quotes = cell.has(',') or cell.has('"') or cell.has('\n')
+      needs_quotes = cell.has(',') or cell.has('"')
       if needs_quotes or rng.below(4) == 0 { `"` + cell.replace(`"`, `""`) + `"` } else { cell }
     })
     .join(",")
@@ -309,7 +316,7 @@ fn write_rows(rows: [Row], seed: u32) -> Written {
       miles: Hundredths.units(725 * rng.below(2)),
     }
 
-    note = ["", "two\nlines", "a, b"][rng.below(3)]
+    note = ["", `rim 17"`, "a, b"][rng.below(3)]
     var cells: List<Text> = [
       callout.id,
       callout.member,
@@ -330,7 +337,7 @@ fn write_rows(rows: [Row], seed: u32) -> Written {
 
     file.text.add(row_text(cells, row_order, edit rng))
     if row is :twice {
-      file.bad_lines.push(line + note.count("\n") + 1)
+      file.bad_lines.push(line + 1)
       file.text.add("\n{row_text(cells, order, edit rng)}")
     }
   }

@@ -12,17 +12,13 @@ spec fn filled_lines(lines: [Str]) -> List<List<List<u8>>> {
   lines.map(line => csv.cells_of(line.bytes, ',')).filter(row => not is_blank_row(row))
 }
 
-// The rows of `text` as the CSV standard defines them, without the blank ones.
-spec fn filled_rows(text: [u8]) -> List<List<List<u8>>> {
-  csv.table_of(text, ',').filter(row => not is_blank_row(row))
+// An editor shows each of these as one line too.
+spec fn hide_no_line(lines: [Str]) -> Bool {
+  every line in lines { not has_odd_line_end(line) }
 }
 
 spec fn has_cells(row: [Text], cells: [List<u8>]) -> Bool {
   row.size == cells.size and every at, cell in row { cell.bytes == cells[at] }
-}
-
-spec fn reads_commas(reader: csv.Reader) -> Bool {
-  reader.separator_byte() == ',' and not reader.is_exact()
 }
 
 // Whether a Str can hold these bytes.

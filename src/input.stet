@@ -12,9 +12,9 @@ pub data BadRecord { message: Text }
 
 pub const line_end_advice = "lines should end with LF or CR LF"
 
-// Whether an editor may show a line break in `text` that the readers wouldn't take for one.
-pub fn has_odd_line_end(text: Str) -> Bool {
-  text.replace("\r\n", "").chars.any(c => c is '\u{b}'..='\r' | '\u{85}' | '\u{2028}' | '\u{2029}')
+// Whether an editor may show a line break inside what the readers take for one line.
+pub fn has_odd_line_end(line: Str) -> Bool {
+  line.chars.any(c => c is '\u{b}'..='\r' | '\u{85}' | '\u{2028}' | '\u{2029}')
 }
 
 // Reads plain digits with up to two decimal places. `label` names the value in a message.
