@@ -24,11 +24,15 @@ fn with_tool(scene: fn()) {
   scenarios.run(main, autostart: false, files: [("rates", rates), ("tows", csv_of(rows))], scene)
 }
 
+fn first_lines(stdout: Str) -> List<Text> {
+  stdout.split_text("\n\n").map(statement => Text(statement.cut('\n').0))
+}
+
 test "each callout is billed, in time order" with scenarios {
   with_tool(() => {
     result = run_command("tows rates")
     expect result.exit_code == 0 and result.stderr == ""
-    expect result.stdout.split_text("\n\n").map(statement => Text(statement.cut('\n').0)) == [
+    expect first_lines(result.stdout) == [
       "C1: club pays $78.50, Ann owes $0.00, of $78.50",
       "C4: club pays $87.50, Ann owes $0.00, of $87.50",
       "C5: club pays $336.13, Bob owes $0.00, of $336.13",
@@ -95,6 +99,64 @@ test "the whole output is a simple model's, for any tows and rates" (seed: u32) 
     write_file("tows", csv_of(lines))
     write_file("rates", settings.join("\n"))
     expect run_command("tows rates") == CommandResult { stdout: model.output(tows, prices) }
+  })
+}
+
+test "punctuation in a fault or a plate doesn't give a repeat a fresh allowance" with scenarios {
+  tows = """
+    id,member,plan,vehicle,fault,time,miles,notes
+    C1,Ann,Basic,ABC 123,flat tire,2027-01-02T08:00:00Z,3,"rim 17"", bent"
+    C2,Ann,Basic,ABC 123,flat-tire,2027-01-02T09:00:00Z,5,
+    C3,Ann,Basic,ABC 123,"Flat, tire.",2027-01-02T10:00:00Z,5,
+    C4,Ann,Basic,A.B.C.123,flat tire,2027-01-02T11:00:00Z,5,
+
+    """
+  stdout = """
+    C1: club pays $78.50, Ann owes $0.00, of $78.50
+      ABC123 was towed 3 miles for flat tire at 2027-01-02T08:00:00Z.
+      New incident: no earlier tow of this vehicle for this fault.
+      The Basic plan covers 5 miles per incident: 5 miles available, 2 miles left after this tow.
+      The club pays the $65.00 hookup fee and for 3 miles, and the member for 0 miles, at $4.50 a mile.
+
+    C2: club pays $74.00, Ann owes $13.50, of $87.50
+      ABC123 was towed 5 miles for flat tire at 2027-01-02T09:00:00Z.
+      Repeat of C1: same vehicle and fault, within 48 hours of 2027-01-02T08:00:00Z.
+      The Basic plan covers 5 miles per incident: 2 miles available, 0 miles left after this tow.
+      The club pays the $65.00 hookup fee and for 2 miles, and the member for 3 miles, at $4.50 a mile.
+
+    C3: club pays $65.00, Ann owes $22.50, of $87.50
+      ABC123 was towed 5 miles for flat tire at 2027-01-02T10:00:00Z.
+      Repeat of C1: same vehicle and fault, within 48 hours of 2027-01-02T08:00:00Z.
+      The Basic plan covers 5 miles per incident: 0 miles available, 0 miles left after this tow.
+      The club pays the $65.00 hookup fee and for 0 miles, and the member for 5 miles, at $4.50 a mile.
+
+    C4: club pays $65.00, Ann owes $22.50, of $87.50
+      ABC123 was towed 5 miles for flat tire at 2027-01-02T11:00:00Z.
+      Repeat of C1: same vehicle and fault, within 48 hours of 2027-01-02T08:00:00Z.
+      The Basic plan covers 5 miles per incident: 0 miles available, 0 miles left after this tow.
+      The club pays the $65.00 hookup fee and for 0 miles, and the member for 5 miles, at $4.50 a mile.
+
+    """
+  with_tool(() => {
+    write_file("tows", tows)
+    expect run_command("tows rates") == CommandResult { stdout }
+  })
+}
+
+test "other words, other signs and a letter for a digit each get their own" with scenarios {
+  tows = """
+    id,member,plan,vehicle,fault,time,miles
+    C1,Ann,Basic,AB0 123,flat tire,2027-01-02T08:00:00Z,5
+    C2,Ann,Basic,AB0 123,flattire,2027-01-02T09:00:00Z,5
+    C3,Ann,Basic,AB0 123,flat/tire,2027-01-02T10:00:00Z,5
+    C4,Ann,Basic,ABO 123,flat tire,2027-01-02T11:00:00Z,5
+    """
+  with_tool(() => {
+    write_file("tows", tows)
+    result = run_command("tows rates")
+    expect result.exit_code == 0
+    expect first_lines(result.stdout)
+      == ["C1", "C2", "C3", "C4"].map(id => "{id}: club pays $87.50, Ann owes $0.00, of $87.50")
   })
 }
 
