@@ -1,7 +1,7 @@
 import random
 import ./incidents { Plan }
 import ./rates_file { read_club }
-import ./spellings { line_ends, respell_name, respell_plate }
+import ./spellings { line_ends, respell_fault, respell_plate }
 
 const columns = "id,member,plan,vehicle,fault,time,miles"
 const rates = "hookup fee = 65\nrate per mile = 4.50\nplan Basic = 5\nplan Plus = 100\n"
@@ -38,9 +38,9 @@ test "a plate's spelling doesn't make it another vehicle" {
     == "ABC123"
 }
 
-test "a minus sign is a dash, and a dash doesn't come between a letter and its accent" {
+test "a minus sign is a dash, and no dash or dot comes between a letter and its accent" {
   expect read_vehicle("ABC\u{2212}123") == "ABC123"
-  expect read_vehicle("e-\u{301}1") == "É1"
+  expect read_vehicle("e{each("-", ".")}\u{301}1") == "É1"
 }
 
 test "a curly apostrophe doesn't make another fault" {
@@ -63,21 +63,33 @@ test "every space, dash and invisible character in Unicode is ignored in a plate
   }
 }
 
-test "every dash in Unicode is a hyphen in a fault, and an ellipsis is three dots" {
+test "every dash in Unicode is a hyphen in a plan or a setting, and an ellipsis is three dots" {
   for c in chars_with("Dash") { expect name_key("no{c}start…") == "no-start..." }
 }
 
-test "no other sign or digit is ignored in a plate, and none at all in a fault" {
-  dashes = chars_with("Dash")
+test "a plate ignores just dashes and full stops, and in a fault they and commas are spaces" {
+  ignored = chars_with("Dash") + ".\u{ff0e}…".char_list()
   for c in chars_with(each("Punctuation", "Symbol", "Number")) {
-    expect (read_vehicle("A{c}1") == "A1") == dashes.has(c)
+    breakdown = breakdown_of("A{c}1", "a{c}1")
+    expect (breakdown.vehicle == "A1") == ignored.has(c)
+    expect (breakdown.fault == "a 1") == (ignored.has(c) or c is ',' | '\u{ff0c}')
+    expect breakdown.fault != "a1"
     expect name_key("a{c}1") is not "a1" | "a 1"
   }
 }
 
+test "punctuation still counts in an id, a plan and a heading" {
+  mark = each("-", ".", ",")
+  expect read_all("{columns}\nC1,{tow_cells}\nC 1,{tow_cells}\n\"C{mark}1\",{tow_cells}").size == 3
+  expect problems("{columns}\nC1,{tow_cells.replace("Basic", "\"Basic{mark}\"")}")
+    == ["2: plan \"Basic{mark}\" isn't in the rates file"]
+  expect problems(columns.replace("miles", "\"miles{mark}\"")) == ["1: the header lacks miles"]
+}
+
+fn quoted(cell: Str) -> Text { `"` + cell.replace(`"`, `""`) + `"` }
+
 fn file_with(vehicle: Str, fault: Str) -> Text {
-  quoted = `"` + fault.replace(`"`, `""`) + `"`
-  "{columns}\nC1,Ann,Basic,{vehicle},{quoted},2027-01-04T09:30:00Z,3"
+  "{columns}\nC1,Ann,Basic,{quoted(vehicle)},{quoted(fault)},2027-01-04T09:30:00Z,3"
 }
 
 fn breakdown_of(vehicle: Str, fault: Str) -> Breakdown {
@@ -85,8 +97,8 @@ fn breakdown_of(vehicle: Str, fault: Str) -> Breakdown {
 }
 
 // Each is in the form that's compared, so two different strings of them are two different names.
-const plate_letters = "ABCDEFGHIJKLMNOPQRSTUVWXYZ0123456789ÉЖΣ./"
-const fault_letters = "abcdefghijklmnopqrstuvwxyz0123456789éжσ./-'\""
+const plate_letters = "ABCDEFGHIJKLMNOPQRSTUVWXYZ0123456789ÉЖΣ,/"
+const fault_letters = "abcdefghijklmnopqrstuvwxyz0123456789éжσ/'\""
 
 fn random_word(letters: Str, edit rng: random.Rng) -> Text {
   chars = letters.char_list()
@@ -95,16 +107,13 @@ fn random_word(letters: Str, edit rng: random.Rng) -> Text {
   word
 }
 
-fn is_only_signs(name: Str) -> Bool { name.bytes.all(byte => `./-'" `.bytes.has(byte)) }
+fn is_only_signs(name: Str) -> Bool { name.bytes.all(byte => `.,/-'" `.bytes.has(byte)) }
 
 // Getting back the very name that was drawn shows both that its spellings match each other, and
 // that they match no spelling of another name.
-fn check_spellings(seed: u32) {
-  var rng = random.new(seed)
-  vehicle = random_word(plate_letters, edit rng)
-  fault = List.filled_by(1 + rng.below(4), _ => random_word(fault_letters, edit rng)).join(" ")
+fn check_spellings(vehicle: Str, fault: Str, edit rng: random.Rng) {
   for _ in 0..5 {
-    spelled = (respell_plate(vehicle, edit rng), respell_name(fault, edit rng))
+    spelled = (respell_plate(vehicle, edit rng), respell_fault(fault, edit rng))
     if is_only_signs(vehicle) or is_only_signs(fault) {
       column = if is_only_signs(vehicle) { "vehicle" } else { "fault" }
       expect problems(file_with(spelled.0, spelled.1)) == ["2: {column} has no letter or digit"]
@@ -115,15 +124,24 @@ fn check_spellings(seed: u32) {
 }
 
 test "any spelling of a plate or a fault is read as that one, and as no other" (seed: u32) {
-  check_spellings(seed)
+  var rng = random.new(seed)
+  vehicle = random_word(plate_letters, edit rng)
+  fault = List.filled_by(1 + rng.below(4), _ => random_word(fault_letters, edit rng)).join(" ")
+  check_spellings(vehicle, fault, edit rng)
 }
 
-test "a drawn plate of signs alone is refused in any spelling" { check_spellings(1529886418) }
+test "a plate or a fault of signs alone is refused in any spelling" (seed: u32) {
+  var rng = random.new(seed)
+  signs = each("/", ".", "./", "-", ",")
+  check_spellings(signs, "belt", edit rng)
+  check_spellings("V1", signs, edit rng)
+}
 
 test "names that are only alike don't match" {
-  plate = each("B0A1", "BOAI", "OBA1", "BOA01", "BOOA1", "BÖA1", "BO\u{410}1")
+  plate = each("B0A1", "BOAI", "OBA1", "BOA01", "BOOA1", "BÖA1", "BO\u{410}1", "BOA,1")
   expect read_vehicle(plate) != read_vehicle("BOA1")
-  expect name_key(each("flattire", "flat-tire", "tire flat", "flat tires")) != name_key("flat tire")
+  fault = each("flattire", "flat/tire", "tire flat", "flat tires", "fl.at tire")
+  expect breakdown_of("V1", fault) != breakdown_of("V1", "flat tire")
 }
 
 test "a header is required, and callouts aren't" {
@@ -273,7 +291,7 @@ fn row_text(cells: [Text], order: [Int], edit rng: random.Rng) -> Text {
     .map(at => {
       cell = cells[at]
       needs_quotes = cell.has(',') or cell.has('"')
-      if needs_quotes or rng.below(4) == 0 { `"` + cell.replace(`"`, `""`) + `"` } else { cell }
+      if needs_quotes or rng.below(4) == 0 { quoted(cell) } else { cell }
     })
     .join(",")
 }

@@ -3,7 +3,7 @@ import random
 import unicode
 import server/scenarios { CommandResult, run_command, start_command, write_file }
 import ./model { Plan, Prices, Tow, two_places }
-import ./spellings { respell_name, respell_plate }
+import ./spellings { respell_fault, respell_name, respell_plate }
 
 const rates = "hookup fee = 65\nrate per mile = 4.50\nplan Basic = 5\nplan Plus = 100\n"
 const columns = "id,member,plan,vehicle,fault,time,miles"
@@ -64,7 +64,7 @@ fn random_tow(number: Int, plans: [Plan], edit rng: random.Rng) -> Tow {
     member: ["Ann", "Lee, Bo"][rng.below(2)],
     plan: plans[rng.below(plans.size)],
     vehicle: ["ABO12", "AB012"][rng.below(2)],
-    fault: ["flat tire", "flat tires"][rng.below(2)],
+    fault: ["flat tire", "flat tires", "flattire"][rng.below(3)],
     second: 86_400 * (1 + rng.below(8)) + rng.below(2),
     miles: random_amount(9, edit rng),
   }
@@ -76,8 +76,8 @@ fn row_of(tow: Tow, edit rng: random.Rng) -> Text {
   local = model.clock_text(tow.second + 60 * minutes)
   plan = respell_name(tow.plan.name, edit rng)
   vehicle = respell_plate(tow.vehicle, edit rng)
-  fault = respell_name(tow.fault, edit rng)
-  "{tow.id},\"{tow.member}\",{plan},{vehicle},{fault},{local}{offset},{two_places(tow.miles)}"
+  fault = respell_fault(tow.fault, edit rng)
+  "{tow.id},\"{tow.member}\",{plan},{vehicle},\"{fault}\",{local}{offset},{two_places(tow.miles)}"
 }
 
 fn settings_of(prices: Prices, plans: [Plan]) -> List<Text> {

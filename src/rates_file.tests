@@ -52,7 +52,17 @@ const settings: List<Text> = ["hookup fee = 65", "rate per mile = 4.50", "plan B
 test "one bad line refuses rates that are otherwise complete, wherever it is" {
   at = each(0..=settings.size)
   var lines = copy settings
-  lines.insert(at, each("plan Plus 9", "plan Plus =", "plan Plus = 9 # miles", "= 9", "toll = 9"))
+  lines.insert(
+    at,
+    each(
+      "plan Plus 9",
+      "plan Plus =",
+      "plan Plus = 9 # miles",
+      "= 9",
+      "toll = 9",
+      "hookup-fee = 9",
+    ),
+  )
   found = problems(lines.join("\n"))
   expect found.size == 1 and found[0].starts_with("{at + 1}: ")
 }

@@ -24,6 +24,9 @@ const dashes: List<Text> = [
   "\u{ff0d}",
 ]
 
+const full_stops: List<Text> = [".", "\u{ff0e}", "…"]
+const commas: List<Text> = [",", "\u{ff0c}"]
+
 // All that Unicode counts as ending a line.
 pub const line_ends: List<Text> = [
   "\n",
@@ -80,9 +83,22 @@ pub fn respell_name(name: Str, edit rng: Rng) -> Text {
   spelled + sometimes(invisibles, edit rng)
 }
 
-// Also puts spaces and dashes anywhere.
+// Also puts dashes, full stops and commas at either end, and between the words, with or without a
+// space.
+pub fn respell_fault(fault: Str, edit rng: Rng) -> Text {
+  gaps = spaces + dashes + full_stops + commas
+  var spelled = sometimes(gaps, edit rng)
+  for c in fault.chars {
+    spelled.add(if c == ' ' { one_of(gaps, edit rng) + sometimes(gaps, edit rng) } else { "{c}" })
+  }
+
+  respell_name(spelled + sometimes(gaps, edit rng), edit rng)
+}
+
+// Also puts spaces, dashes and full stops anywhere.
 pub fn respell_plate(plate: Str, edit rng: Rng) -> Text {
-  var spelled = sometimes(dashes, edit rng)
-  for c in plate.chars { spelled.add("{c}{sometimes(spaces + dashes, edit rng)}") }
+  gaps = spaces + dashes + full_stops
+  var spelled = sometimes(gaps, edit rng)
+  for c in plate.chars { spelled.add("{c}{sometimes(gaps, edit rng)}") }
   respell_name(spelled, edit rng)
 }
