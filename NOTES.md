@@ -1,10 +1,6 @@
 # Notes
 
 ## Open questions for the owner
-- **Should names that only look alike match?** We say no. `O` and `0`, a Latin and a Cyrillic `A`,
-  `AB.123` and `AB123`, and "flat-tire", "flat tire" and "flat tire." all differ, so each gets its
-  own allowance. Case follows Unicode's default rules, by which the Turkish faults "ARIZA" and
-  "arıza" differ too. Matching more could deny a different vehicle or fault its own allowance.
 - **Is any tow too long to believe?** We set no limit, so an odometer reading is billed as miles.
 
 ## What must always hold
@@ -19,6 +15,8 @@
 6. Nobody is billed from a file with a bad record, since that record could be another's first tow.
 7. Each callout in an accepted file is printed exactly once, with its own amounts and true reasons.
 8. In an accepted file, each line below the header is a blank row or is billed as exactly one callout.
+9. A repeat never gets a fresh allowance because of a dash or a full stop, or a comma in its fault. A
+   fault in different words still gets its own.
 
 ## Other rules
 - Each callout has its own `id`, and names the `plan` that its member held at the time.
@@ -26,13 +24,15 @@
   Each tow's excess is owed by the member who called for that tow.
 - A file has to hold whole incidents, since a run knows no other file.
 - There's no list of faults. Any words are taken as a name, even "same", "ditto" or "N/A".
-- Faults, plans, column names and settings match whatever their case, extra spaces or invisible
-  characters. Curly quotes, any dash, an ellipsis and full-width characters match their plain forms.
-  Vehicles also ignore all spaces, dashes and minus signs, so `abc-123` is `ABC 123`. A statement
-  shows these names in the form that was compared, but a plan keeps its case from the rates file.
+- Vehicles, faults, plans, column names and settings match whatever their case, extra spaces or
+  invisible characters. Curly quotes, any dash or minus sign, an ellipsis and full-width characters
+  match their plain forms. A statement shows these names in the form that was compared, but a plan
+  keeps its case from the rates file.
+- Names that only look alike don't match, such as a Latin and a Cyrillic `A`, or `.` and `。`. Case
+  follows Unicode's default rules, by which the Turkish faults "ARIZA" and "arıza" differ.
 - Tows at the same instant are taken in the order of their ids, compared as text, so `C10` comes
   before `C9`. Two records that differ only in id are billed as two tows.
-- Two ids are the same if they'd match as faults, except that their case counts.
+- Two ids are the same if they'd match as plans, except that their case counts.
 - A tow at exactly 48 hours is a repeat. Times are compared to the microsecond, and finer digits are
   dropped. There's no limit on dates, so a mistyped year opens another incident.
 - A tow of 0 miles costs the hookup fee, and can open an incident.

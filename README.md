@@ -40,6 +40,15 @@ ends partway through `112.25`, that tow may be billed as 11 miles.
     plan Basic = 5
     plan Plus = 100
 
+## The same vehicle and fault
+Case doesn't count. A vehicle ignores spaces, dashes and full stops, so `abc-123` and `A.B.C.123` are
+`ABC 123`. In a fault, each dash, full stop and comma counts as a space, and extra spaces are dropped,
+so "flat-tire" and "Flat, tire." are "flat tire". Statements show the form that was compared.
+
+The matching goes no further: "flattire" and "flat/tire" aren't "flat tire", and `O` isn't `0`.
+**Other words make another fault, with a fresh allowance.** A repeat for "battery" mustn't be written
+as "dead battery" or "same".
+
 ## Who pays
 A tow costs the hookup fee plus its miles at the rate. The member pays for the miles beyond what's
 left of the allowance. Each of those amounts is rounded to the nearest cent, with half a cent going
@@ -67,7 +76,7 @@ Reading the rates file is only tested.
 **Matching.** The proofs take ids, vehicles, faults, plans and headings in the form that's compared.
 Finding that form is only tested: drawn spellings of one plate or fault match, and those of
 different ones don't. Plates are also tried with every space, dash and invisible character in
-Unicode.
+Unicode, and both plates and faults with every punctuation mark and symbol.
 
 **Ruling.** It's proved, for any callouts and rates, that:
 - Each callout gets exactly one ruling, and allowances are spent in time order. Ids break a tie.

@@ -4,8 +4,7 @@ import time
 import unicode
 import ./incidents { Breakdown, Callout }
 import ./input {
-  BadFile, BadRecord, Problem, has_odd_line_end, is_dash, line_end_advice, name_key, plain_form,
-  read_amount,
+  BadFile, BadRecord, Problem, has_odd_line_end, line_end_advice, name_key, plain_form, read_amount,
 }
 import ./pricing { Hundredths }
 import ./rates_file { Club }
@@ -76,14 +75,19 @@ fn Header.cell(self, row: [Text], column: Column) -> Text {
 // The form in which ids are compared. Unlike a name's, it keeps their case.
 fn id_key(id: Str) -> Text { unicode.nfc(plain_form(id)) }
 
-// A plate is the same plate with or without its spaces and dashes.
-fn read_vehicle(text: Str) -> Text {
-  var joined = ""
-  for c in text.chars {
-    if not c.is_space() and not is_dash(c) { joined.push_char(c) }
-  }
+// These are matched in a name's plain form, where each stands for all the ways of typing it.
+const plate_gaps = ascii_set(" -.")
+const fault_gaps = ascii_set(" -.,")
 
-  unicode.upper(name_key(joined))
+// A plate is the same plate with or without its spaces, dashes and full stops.
+fn read_vehicle(text: Str) -> Text {
+  unicode.upper(unicode.name_key(plain_form(text).split_in(plate_gaps).join("")))
+}
+
+// A fault is its words, whichever spaces, dashes, full stops or commas are around them.
+fn read_fault(text: Str) -> Text {
+  plain = plain_form(text)
+  unicode.name_key(plain.split_in(fault_gaps).filter(word => not word.is_empty()).join(" "))
 }
 
 // An offset is required, since 48 hours on a local clock can be 47 or 49 real ones.
@@ -137,7 +141,7 @@ fn read_callout(
     else fail BadRecord { message: "plan \"{plan_name}\" isn't in the rates file" }
 
   vehicle = read_vehicle(header.cell(row, :vehicle))
-  fault = name_key(header.cell(row, :fault))
+  fault = read_fault(header.cell(row, :fault))
   towed_at = read_time(header.cell(row, :time))
   miles = read_amount<Hundredths>("miles", header.cell(row, :miles))
   if club.rates.cost(miles) is none {

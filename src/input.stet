@@ -34,7 +34,7 @@ pub fn read_amount<D: Decimal>(label: Str, text: Str) -> D {
 }
 
 // Unicode files four of its dashes under other categories: the swung dash and three minus signs.
-pub fn is_dash(c: Char) -> Bool {
+fn is_dash(c: Char) -> Bool {
   unicode.category(c) is :dash_punctuation or c is '\u{2053}' | '\u{207b}' | '\u{208b}' | '\u{2212}'
 }
 
@@ -59,5 +59,5 @@ pub fn plain_form(name: Str) -> Text {
   unicode.words(plain).join(" ")
 }
 
-// The form in which plans and faults are compared, which also ignores case.
+// The form in which plans, headings and settings are compared, which also ignores case.
 pub fn name_key(name: Str) -> Text { unicode.name_key(plain_form(name)) }
