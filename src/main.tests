@@ -172,9 +172,10 @@ test "a bad first tow stops its repeat from being billed" with scenarios {
 test "bad rates stop the run" with scenarios {
   with_tool(() => {
     write_file("bad", rates.replace("hookup fee", "hookup"))
-    stderr = "towcover: bad:1: \"hookup\" isn't hookup fee, rate per mile or plan NAME\n"
-      + "towcover: bad: hookup fee isn't set\n"
-      + "towcover: nothing was billed: mend 2 problems and run again\n"
+    stderr =
+      "towcover: bad:1: \"hookup\" isn't hookup fee, rate per mile, longest tow or plan NAME\n"
+        + "towcover: bad: hookup fee isn't set\n"
+        + "towcover: nothing was billed: mend 2 problems and run again\n"
     expect run_command("tows bad") == CommandResult { exit_code: 1, stderr }
   })
 }

@@ -4,24 +4,29 @@
 //     hookup fee = 65.00
 //     rate per mile = 4.50
 //     plan Basic = 5
+//     longest tow = 300
 import unicode
 import ./incidents { Plan }
 import ./input {
   BadFile, BadRecord, Problem, has_odd_line_end, line_end_advice, name_key, plain_form, read_amount,
 }
-import ./pricing { Cents, Dollars, Hundredths, Rates }
+import ./pricing { Cents, Dollars, Hundredths, Miles, Rates }
 
 // `plans` is keyed by `name_key`.
-pub data Club { rates: Rates, plans: Map<Text, Plan> }
+pub data Club { rates: Rates, plans: Map<Text, Plan>, longest_tow: Miles }
 
 const hookup_fee = "hookup fee"
 const per_mile = "rate per mile"
+const longest_tow = "longest tow"
+
+const default_longest_tow: Miles = 1000
 
 // What has been read so far. `lines` has each setting that was named, even with a bad value.
 type Draft {
   lines: Map<Text, Int> = Map(),
   prices: Map<Text, Dollars> = Map(),
   plans: Map<Text, Plan> = Map(),
+  longest_tow: Miles = default_longest_tow,
 }
 
 fn Draft.add(edit self, line: Str, line_number: Int) {
@@ -38,11 +43,15 @@ fn Draft.add(edit self, line: Str, line_number: Int) {
   @lines[key] = line_number
   if key == hookup_fee or key == per_mile {
     @prices[key] = read_amount<Cents>(name, value)
+  } else if key == longest_tow {
+    @longest_tow = read_amount<Hundredths>(name, value)
   } else if key.strip_prefix("plan ") is some(plan_key) {
     plan_name = unicode.words(plain_form(name))[1..].join(" ")
     @plans[plan_key] = Plan { name: plan_name, allowance: read_amount<Hundredths>(name, value) }
   } else {
-    fail BadRecord { message: "\"{name}\" isn't {hookup_fee}, {per_mile} or plan NAME" }
+    fail BadRecord {
+      message: "\"{name}\" isn't {hookup_fee}, {per_mile}, {longest_tow} or plan NAME",
+    }
   }
 }
 
@@ -73,5 +82,5 @@ pub fn read_club(text: Str) -> Club {
 
   if not problems.is_empty() { fail BadFile { problems } }
   rates = Rates { hookup_fee: draft.prices[hookup_fee], per_mile: draft.prices[per_mile] }
-  Club { rates, plans: draft.plans }
+  Club { rates, plans: draft.plans, longest_tow: draft.longest_tow }
 }

@@ -16,7 +16,7 @@ test "rates and plans are read, however they're spaced" {
   expect club.plans["none"] == Plan { name: "None", allowance: 0 }
 }
 
-test "nothing has a default" {
+test "no price or plan has a default" {
   expect problems("") == [
     "0: hookup fee isn't set",
     "0: rate per mile isn't set",
@@ -41,8 +41,8 @@ test "every bad line is reported, once" {
     `3: plan Basic "five" should be a number such as 12.50, with no sign`,
     "4: plan BASIC is already set on line 3",
     "5: rate per mile is already set on line 2",
-    `6: "plan" isn't hookup fee, rate per mile or plan NAME`,
-    `7: "discount" isn't hookup fee, rate per mile or plan NAME`,
+    `6: "plan" isn't hookup fee, rate per mile, longest tow or plan NAME`,
+    `7: "discount" isn't hookup fee, rate per mile, longest tow or plan NAME`,
     "8: expected a setting, such as: rate per mile = 4.50",
   ]
 }
@@ -75,6 +75,21 @@ test "each setting has to be there exactly once" {
   expect problems(settings.filter(line => line != settings[at]).join("\n")) == [problems("")[at]]
 }
 
+test "the longest tow is 1000 miles unless it's set" {
+  expect read_club(settings.join("\n")).longest_tow == 1000
+  miles = each(Miles(0), 300, 300.25, 1200)
+  expect read_club("Longest Tow = {miles}\n{settings.join("\n")}").longest_tow == miles
+}
+
+test "the longest tow is read like a plan's miles, and can be set only once" {
+  expect problems("{settings.join("\n")}\nlongest tow = -1\nLongest Tow = 300") == [
+    `4: longest tow "-1" should be a number such as 12.50, with no sign`,
+    "5: Longest Tow is already set on line 4",
+  ]
+  expect problems("{settings.join("\n")}\nlongest tow = 1.005")
+    == [`4: longest tow "1.005" has more than two decimal places`]
+}
+
 test "a plan's name doesn't carry a direction mark into a statement" {
   club = read_club("{settings.join("\n")}\n\u{200b} plan Gold\u{202e} = 15")
   expect club.plans["gold"].name == "Gold"
@@ -82,9 +97,10 @@ test "a plan's name doesn't carry a direction mark into a statement" {
 
 test "any spelling of the settings gives the same rates and plan" (seed: u32) {
   var rng = random.new(seed)
-  names = ["hookup fee", "rate per mile", "plan plus rv-2"]
+  names = ["hookup fee", "rate per mile", "plan plus rv-2", "longest tow"]
   club = read_club(names.map(name => "{respell_name(name, edit rng)} = 7").join("\n"))
   expect club.rates == Rates { hookup_fee: 7, per_mile: 7 }
+  expect club.longest_tow == 7
   expect club.plans.map((_, plan) => plan.name.lower_ascii()) == ["plus rv-2"]
 }
 
