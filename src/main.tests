@@ -160,6 +160,50 @@ test "other words, other signs and a letter for a digit each get their own" with
   })
 }
 
+test "a tow of exactly the longest is billed, and its incident may go further" with scenarios {
+  tows = """
+    id,member,plan,vehicle,fault,time,miles
+    C1,Bob,Plus,XYZ 789,engine,2027-01-02T08:00:00Z,1200
+    C2,Bob,Plus,XYZ 789,engine,2027-01-04T08:00:00Z,10
+
+    """
+  stdout = """
+    C1: club pays $515.00, Bob owes $4950.00, of $5465.00
+      XYZ789 was towed 1200 miles for engine at 2027-01-02T08:00:00Z.
+      New incident: no earlier tow of this vehicle for this fault.
+      The Plus plan covers 100 miles per incident: 100 miles available, 0 miles left after this tow.
+      The club pays the $65.00 hookup fee and for 100 miles, and the member for 1100 miles, at $4.50 a mile.
+
+    C2: club pays $65.00, Bob owes $45.00, of $110.00
+      XYZ789 was towed 10 miles for engine at 2027-01-04T08:00:00Z.
+      Repeat of C1: same vehicle and fault, within 48 hours of 2027-01-02T08:00:00Z.
+      The Plus plan covers 100 miles per incident: 0 miles available, 0 miles left after this tow.
+      The club pays the $65.00 hookup fee and for 0 miles, and the member for 10 miles, at $4.50 a mile.
+
+    """
+  with_tool(() => {
+    write_file("tows", tows)
+    write_file("rates", "{rates}longest tow = 1200\n")
+    expect run_command("tows rates") == CommandResult { stdout }
+  })
+}
+
+test "a tow that's longer than the longest stops the run" with scenarios {
+  (setting, limit, miles) =
+    each(("", "1000", "84211"), ("", "1000", "1000.01"), ("Longest Tow = 300", "300", "300.01"))
+  tows = csv_of([
+    "C1,Bob,Plus,XYZ 789,engine,2027-01-02T08:00:00Z,{limit}",
+    "C2,Ann,Basic,ABC 123,battery,2027-01-02T09:00:00Z,{miles}",
+  ])
+  with_tool(() => {
+    write_file("tows", tows)
+    write_file("rates", rates + setting)
+    stderr = "towcover: tows:3: miles \"{miles}\" is too large: the longest tow is {limit} miles\n"
+      + "towcover: nothing was billed: mend 1 problem and run again\n"
+    expect run_command("tows rates") == CommandResult { exit_code: 1, stderr }
+  })
+}
+
 test "a bad first tow stops its repeat from being billed" with scenarios {
   with_tool(() => {
     write_file("bad", csv_of(rows).replace("-04:00,3", "-04:00,3\u{1b}"))
