@@ -210,6 +210,11 @@ pub fn read_callouts(text: Str, club: Club) -> List<Callout> {
     every at, callout in result { is_read_from(callout, rows[at + 1], rows[0], club) }
   }
 
+  // Nobody is billed from a file with a tow over the limit.
+  claim if succeeds {
+    every callout in result { callout.miles <= club.longest_tow }
+  }
+
   // `Rates.split` would panic on a tow that can't be priced.
   claim if succeeds {
     every callout in result { club.rates.cost(callout.miles) is not none }

@@ -282,7 +282,16 @@ test "broken quoting within a line is reported, after the bad records above it" 
     == ["2: expected 8 cells, but found 1", "4: {kind.message()}, so the rest wasn't checked"]
 }
 
-type Flaw = blank(Column) | control(Column) | bad_plan | bad_time | bad_miles | short | long
+type Flaw =
+  | blank(Column)
+  | control(Column)
+  | bad_plan
+  | bad_time
+  | bad_miles
+  | too_far
+  | short
+  | long
+
 type Row = good | twice | blank | flawed(Flaw)
 
 // Writes a row's cells in the given order, with an ignored note among them.
@@ -303,6 +312,7 @@ fn add_flaw(edit cells: List<Text>, edit order: List<Int>, flaw: Flaw) {
     :bad_plan => cells[Int(Column.plan)] = "Gold"
     :bad_time => cells[Int(Column.time)] = "noon"
     :bad_miles => cells[Int(Column.miles)] = "-1"
+    :too_far => cells[Int(Column.miles)] = "1000.01"
     :short => order.truncate(order.size - 1)
     :long => order.push(0)
   }

@@ -93,6 +93,10 @@ test "the whole output is a simple model's, for any tows and rates" (seed: u32) 
   plans = ["Basic", "Plus RV"].map(name => Plan { name, allowance: random_amount(15, edit rng) })
   tows = List.filled_by(rng.below(30), number => random_tow(number, plans, edit rng))
   var lines = tows.map(tow => row_of(tow, edit rng)), settings = settings_of(prices, plans)
+
+  // The limit is often just enough for the longest tow, and so is less than its incident's total.
+  longest = (tows.map(tow => tow.miles).max() else 0) + rng.below(2)
+  if rng.below(4) > 0 { settings.push("longest tow = {two_places(longest)}") }
   rng.shuffle(edit lines)
   rng.shuffle(edit settings)
   with_tool(() => {
