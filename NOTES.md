@@ -1,7 +1,7 @@
 # Notes
 
 ## Open questions for the owner
-- **Is any tow too long to believe?** We set no limit, so an odometer reading is billed as miles.
+None.
 
 ## What must always hold
 1. A repeat tow never gets a fresh allowance. All the tows of an incident together get no more than
@@ -17,6 +17,7 @@
 8. In an accepted file, each line below the header is a blank row or is billed as exactly one callout.
 9. A repeat never gets a fresh allowance because of a dash or a full stop, or a comma in its fault. A
    fault in different words still gets its own.
+10. Nobody is billed from a file with a tow of more miles than the longest tow.
 
 ## Other rules
 - Each callout has its own `id`, and names the `plan` that its member held at the time.

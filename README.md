@@ -39,6 +39,10 @@ ends partway through `112.25`, that tow may be billed as 11 miles.
     rate per mile = 4.50
     plan Basic = 5
     plan Plus = 100
+    longest tow = 300
+
+`longest tow` is optional, and is 1000 miles if it isn't set. A callout of more miles than that, such
+as an odometer reading, is a bad record. The limit is on each tow, and not on an incident's total.
 
 ## The same vehicle and fault
 Case doesn't count. A vehicle ignores spaces, dashes and full stops, so `abc-123` and `A.B.C.123` are
@@ -67,11 +71,12 @@ The proofs cover runs that finish. They don't rule out a crash, such as running 
 **Reading.** It's proved that if the callouts file is accepted:
 - Each line below the header, unless its cells are blank, becomes exactly one callout. Its values
   come from that line's cells, under the right headings.
+- No callout has more miles than the longest tow.
 - No two callouts have the same id, and each one's cost is small enough to count exactly.
 
 That doesn't say which files are accepted. It's only tested that good files are, that each bad
 record is found and reported on its line, and that every kind of line break in a cell is refused.
-Reading the rates file is only tested.
+Reading the rates file, including the longest tow and its default, is only tested.
 
 **Matching.** The proofs take ids, vehicles, faults, plans and headings in the form that's compared.
 Finding that form is only tested: drawn spellings of one plate or fault match, and those of

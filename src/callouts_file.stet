@@ -4,9 +4,9 @@ import time
 import unicode
 import ./incidents { Breakdown, Callout }
 import ./input {
-  BadFile, BadRecord, Problem, has_odd_line_end, line_end_advice, name_key, plain_form, read_amount,
+  BadFile, BadRecord, Problem, has_odd_line_end, line_end_advice, name_key, plain_form, read_digits,
 }
-import ./pricing { Hundredths }
+import ./pricing { Hundredths, Miles, miles_text }
 import ./rates_file { Club }
 
 part callouts_file_spec
@@ -97,6 +97,14 @@ fn read_time(text: Str) -> Moment {
   }
 }
 
+// Miles beyond the longest tow are taken for a mistake, such as an odometer reading.
+fn read_miles(text: Str, longest_tow: Miles) -> Miles {
+  if read_digits<Hundredths>("miles", text) is some(miles) and miles <= longest_tow { return miles }
+  fail BadRecord {
+    message: "miles \"{text}\" is too large: the longest tow is {miles_text(longest_tow)}",
+  }
+}
+
 // `id_lines` has the line of each id so far, by its key. A bad record adds its id too, so that one
 // run finds both it and its duplicate.
 fn read_callout(
@@ -122,6 +130,7 @@ fn read_callout(
   }
 
   claim every used, _ in old id_lines { id_lines.has(used) }
+  claim if succeeds { result.miles <= club.longest_tow }
   claim if succeeds { club.rates.cost(result.miles) is not none }
 
   if row.size != header.width {
@@ -143,7 +152,7 @@ fn read_callout(
   vehicle = read_vehicle(header.cell(row, :vehicle))
   fault = read_fault(header.cell(row, :fault))
   towed_at = read_time(header.cell(row, :time))
-  miles = read_amount<Hundredths>("miles", header.cell(row, :miles))
+  miles = read_miles(header.cell(row, :miles), club.longest_tow)
   if club.rates.cost(miles) is none {
     fail BadRecord { message: "the cost of {miles} miles is too large to count" }
   }
@@ -244,6 +253,7 @@ pub fn read_callouts(text: Str, club: Club) -> List<Callout> {
         every at, callout in callouts { is_read_from(callout, rows[at + 1], rows[0], club) }
       }
 
+      invariant every callout in callouts { callout.miles <= club.longest_tow }
       invariant every callout in callouts { club.rates.cost(callout.miles) is not none }
       invariant every callout in callouts {
         id_key(callout.id) returns _ and id_lines.has(id_key(callout.id))

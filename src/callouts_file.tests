@@ -188,9 +188,24 @@ test "every bad record is reported with its line" {
     "11: member has a line break or a control character",
     "12: expected 7 cells, but found 8",
     "13: expected 7 cells, but found 2",
-    "14: the cost of 90000000000000000.00 miles is too large to count",
+    `14: miles "90000000000000000" is too large: the longest tow is 1000 miles`,
     "16: {open_quote}",
   ]
+}
+
+test "miles that are too many to count are over the limit too" {
+  miles = "9".repeat(30)
+  expect problems("{columns}\nC1,Ann,Basic,V1,belt,2027-01-04T09:30:00Z,{miles}")
+    == ["2: miles \"{miles}\" is too large: the longest tow is 1000 miles"]
+}
+
+test "a cost that's too large to count is refused, whatever the limit" {
+  miles = "90000000000000000"
+  text = "{columns}\nC1,Ann,Basic,V1,belt,2027-01-04T09:30:00Z,{miles}"
+  message = "the cost of {miles}.00 miles is too large to count"
+  expect read_callouts(text, read_club("{rates}longest tow = {miles}")) fails BadFile {
+    problems: [Problem { line: 2, message }],
+  }
 }
 
 test "an invisible character doesn't make an id new" {

@@ -17,8 +17,9 @@ pub fn has_odd_line_end(line: Str) -> Bool {
   line.chars.any(c => c is '\u{b}'..='\r' | '\u{85}' | '\u{2028}' | '\u{2029}')
 }
 
-// Reads plain digits with up to two decimal places. `label` names the value in a message.
-pub fn read_amount<D: Decimal>(label: Str, text: Str) -> D {
+// Reads plain digits with up to two decimal places, or returns none if they're too large to count.
+// `label` names the value in a message.
+pub fn read_digits<D: Decimal>(label: Str, text: Str) -> D? {
   (whole, after_point) = text.cut('.')
   fraction = after_point else ""
   digits = "{whole}{fraction}"
@@ -30,7 +31,11 @@ pub fn read_amount<D: Decimal>(label: Str, text: Str) -> D {
     fail BadRecord { message: "{label} \"{text}\" has more than two decimal places" }
   }
 
-  D.read(text) else fail BadRecord { message: "{label} \"{text}\" is too large" }
+  D.read(text)
+}
+
+pub fn read_amount<D: Decimal>(label: Str, text: Str) -> D {
+  read_digits<D>(label, text) else fail BadRecord { message: "{label} \"{text}\" is too large" }
 }
 
 // Unicode files four of its dashes under other categories: the swung dash and three minus signs.

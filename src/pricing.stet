@@ -9,6 +9,10 @@ pub type Dollars = Cents where it >= 0
 pub data Rates { hookup_fee: Dollars, per_mile: Dollars }
 pub data Shares { cost: Dollars, club: Dollars, member: Dollars }
 
+pub fn miles_text(miles: Miles) -> Text {
+  if miles == 1 { "1 mile" } else { "{miles.text().without_trailing_zeros()} miles" }
+}
+
 // Whether `cents` is the price of `miles` to the nearest cent, with half a cent rounded up.
 pub spec fn is_price_of(cents: Int, miles: Int, rates: Rates) -> Bool {
   cents * 100 - 50 <= miles * rates.per_mile.units < cents * 100 + 50

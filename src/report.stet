@@ -1,11 +1,7 @@
 // Words each ruling for a clerk: who pays what, and why.
 import time
 import ./incidents { Callout, Ruling, has_right_reason, is_in_right_incident, repeats }
-import ./pricing { Miles, Rates }
-
-fn miles_text(miles: Miles) -> Text {
-  if miles == 1 { "1 mile" } else { "{miles.text().without_trailing_zeros()} miles" }
-}
+import ./pricing { Rates, miles_text }
 
 fn time_text(callout: Callout) -> Text { time.Timestamp.of(callout.time).text() }
 

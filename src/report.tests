@@ -1,4 +1,5 @@
 import ./incidents { Breakdown, Plan, adjudicate }
+import ./pricing { Miles }
 
 const rates = Rates { hookup_fee: 65, per_mile: 4.50 }
 const basic = Plan { name: "Basic", allowance: 5 }
