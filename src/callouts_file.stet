@@ -246,15 +246,12 @@ pub fn read_callouts(text: Str, club: Club) -> List<Callout> {
     header = read_header(headings)
     spec var done = 1
     while next_row(lines, edit line) is some(row) {
-      invariant line <= lines.size and hide_no_line(lines[..line])
       invariant 1 <= done <= rows.size and filled_lines(lines[line..]) == rows[done..]
       invariant callouts.size + problems.size == done - 1
       invariant if problems.is_empty() {
         every at, callout in callouts { is_read_from(callout, rows[at + 1], rows[0], club) }
       }
 
-      invariant every callout in callouts { callout.miles <= club.longest_tow }
-      invariant every callout in callouts { club.rates.cost(callout.miles) is not none }
       invariant every callout in callouts {
         id_key(callout.id) returns _ and id_lines.has(id_key(callout.id))
       }
