@@ -109,4 +109,4 @@ are only tested. So are the way that times are written, that no name adds a line
 the error messages and which code each failure exits with. One test compares the command's whole
 output with a plain model's, on drawn rates, tows, spellings and time zones.
 
-A million callouts took 3 to 6 seconds and 750 MB.
+A million callouts took about 3 seconds and 800 MB.

@@ -12,9 +12,14 @@ pub data BadRecord { message: Text }
 
 pub const line_end_advice = "lines should end with LF or CR LF"
 
+const odd_ascii_line_ends = ascii_set("\u{b}\u{c}\r")
+
 // Whether an editor may show a line break inside what the readers take for one line.
 pub fn has_odd_line_end(line: Str) -> Bool {
-  line.chars.any(c => c is '\u{b}'..='\r' | '\u{85}' | '\u{2028}' | '\u{2029}')
+  if line.bytes.find_in(odd_ascii_line_ends) is not none { return true }
+
+  // This runs on every line, and most needn't be decoded.
+  not line.is_ascii() and line.chars.any(c => c is '\u{85}' | '\u{2028}' | '\u{2029}')
 }
 
 // Reads plain digits with up to two decimal places, or returns none if they're too large to count.
@@ -51,6 +56,7 @@ pub fn plain_form(name: Str) -> Text {
   var plain = ""
   for c in name.chars {
     match c {
+      ' '..='~' => plain.push(u8(Int(c)))  // These are plain already, and need no lookup.
       '‘' | '’' | 'ʼ' => plain.push('\'')
       '“' | '”' => plain.push('"')
       '…' => plain.add("...")
