@@ -4,6 +4,8 @@
 None.
 
 ## What must always hold
+These hold across the callouts file and all the billed files.
+
 1. A repeat tow never gets a fresh allowance. All the tows of an incident together get no more than
    the miles that the plan covers.
 2. A different vehicle, a different fault or a tow outside the 48 hours always gets its own full
@@ -11,19 +13,23 @@ None.
 3. A member pays for no mile while the incident has allowance left, and it's spent in time order.
 4. What the club pays and what the member owes add up to the callout's cost, to the cent, and
    neither is negative.
-5. Shuffling the callouts changes nobody's bill.
-6. Nobody is billed from a file with a bad record, since that record could be another's first tow.
-7. Each callout in an accepted file is printed exactly once, with its own amounts and true reasons.
-8. In an accepted file, each line below the header is a blank row or is billed as exactly one callout.
+5. Shuffling the billed files, or any file's rows, changes nothing on standard output.
+6. Nobody is billed if any file has a bad record, since that record could be another's first tow.
+7. Each new callout's statement is printed exactly once, with its own amounts and true reasons. A
+   billed tow gets one correction if its shares have changed, and otherwise nothing.
+8. In an accepted file, each line below the header is a blank row or is exactly one callout.
 9. A repeat never gets a fresh allowance because of a dash or a full stop, or a comma in its fault. A
    fault in different words still gets its own.
-10. Nobody is billed from a file with a tow of more miles than the longest tow.
+10. Nobody is billed if any file has a tow of more miles than the longest tow.
+11. However tows are split among runs, and however late they come, each tow's statement plus its
+    corrections equals its bill from one run over them all, given the same rates and every earlier
+    file.
+12. No callout is billed twice, so sending a billed file again charges nobody.
 
 ## Other rules
 - Each callout has its own `id`, and names the `plan` that its member held at the time.
 - An incident's first tow sets its allowance, whoever calls for a repeat and whatever their plan.
   Each tow's excess is owed by the member who called for that tow.
-- A file has to hold whole incidents, since a run knows no other file.
 - There's no list of faults. Any words are taken as a name, even "same", "ditto" or "N/A".
 - Vehicles, faults, plans, column names and settings match whatever their case, extra spaces or
   invisible characters. Curly quotes, any dash or minus sign, an ellipsis and full-width characters
@@ -33,7 +39,13 @@ None.
   follows Unicode's default rules, by which the Turkish faults "ARIZA" and "arıza" differ.
 - Tows at the same instant are taken in the order of their ids, compared as text, so `C10` comes
   before `C9`. Two records that differ only in id are billed as two tows.
-- Two ids are the same if they'd match as plans, except that their case counts.
+- Two ids are the same if they'd match as plans, except that their case counts. That holds across
+  files too, so ids that match but aren't the same letter for letter make a bad record.
+- Each row is compared with the first billed row that has its id, in the order of the command line.
+  If it isn't a copy, it's the bad record, even if it's in another billed file.
+- A billed file with no callouts still counts as one, so the run ends with a total.
+- Each of the total's three sums has to fit in a signed 64-bit count of cents. Only the finished
+  sums count, so a large charge and a large refund may cancel out.
 - A tow at exactly 48 hours is a repeat. Times are compared to the microsecond, and finer digits are
   dropped. There's no limit on dates, so a mistyped year opens another incident.
 - A tow of 0 miles costs the hookup fee, and can open an incident.
@@ -46,4 +58,8 @@ None.
 - A file needn't end with a line break, since some spreadsheets write none.
 - Both prices and at least one plan have to be set, and nothing may be set twice.
 - Only the first mistake in each record is reported. A bad header, a line break in a cell or broken
-  CSV quoting ends the checking there, and callouts aren't checked until the rates are good.
+  CSV quoting ends the checking of that file, and no callouts or billed file is checked until the
+  rates are good.
+- Problems are listed in the order of the command line, and then by line. A refused file's good rows
+  are still compared with the other files' rows.
+- The first unreadable file ends the run, and no bad record is listed then.
