@@ -4,12 +4,17 @@ import time
 import unicode
 import ./incidents { Breakdown, Callout }
 import ./input {
-  BadFile, BadRecord, Problem, has_odd_line_end, line_end_advice, name_key, plain_form, read_digits,
+  BadRecord, Problem, has_odd_line_end, line_end_advice, name_key, plain_form, read_digits,
 }
 import ./pricing { Hundredths, Miles, miles_text }
 import ./rates_file { Club }
 
 part callouts_file_spec
+
+pub data Record { line: Int, callout: Callout }
+
+// A file's good records, and the problems with the rest. Each list is in line order.
+pub data Contents { records: List<Record>, problems: List<Problem> }
 
 type Column = id | member | plan | vehicle | fault | time | miles
 
@@ -209,62 +214,63 @@ fn next_row(lines: [Str], edit line: Size) -> List<Text>? {
   none
 }
 
-// Returns every callout or fails. Skipping a bad one could give its repeat a fresh allowance.
-pub fn read_callouts(text: Str, club: Club) -> List<Callout> {
+// Nothing may be billed if there are problems, since skipping a bad callout could give its repeat a
+// fresh allowance. The good records are still returned, to be compared with other files'.
+pub fn read_callouts(text: Str, club: Club) -> Contents {
   // Each line below the header is blank or is one callout, and no other line hides inside it.
   spec rows = filled_lines(text.lines())
-  claim if succeeds { result.size == rows.size - 1 }
-  claim if succeeds { hide_no_line(text.lines()) }
-  claim if succeeds {
-    every at, callout in result { is_read_from(callout, rows[at + 1], rows[0], club) }
+  claim if result.problems.is_empty() { result.records.size == rows.size - 1 }
+  claim if result.problems.is_empty() { hide_no_line(text.lines()) }
+  claim if result.problems.is_empty() {
+    every at, record in result.records { is_read_from(record.callout, rows[at + 1], rows[0], club) }
   }
 
   // Nobody is billed from a file with a tow over the limit.
-  claim if succeeds {
-    every callout in result { callout.miles <= club.longest_tow }
-  }
+  claim every record in result.records { record.callout.miles <= club.longest_tow }
 
   // `Rates.split` would panic on a tow that can't be priced.
-  claim if succeeds {
-    every callout in result { club.rates.cost(callout.miles) is not none }
-  }
+  claim every record in result.records { club.rates.cost(record.callout.miles) is not none }
 
   // No tow is billed twice under one id, however that id was typed or pasted.
-  claim if succeeds {
-    every at, callout in result {
-      every i in 0..at { id_key(result[i].id) != id_key(callout.id) }
+  claim every at, record in result.records {
+    every i in 0..at {
+      id_key(result.records[i].callout.id) != id_key(record.callout.id)
     }
   }
 
   lines = text.lines()
   var line: Size = 0
-  var callouts = List<Callout>(), problems = List<Problem>(), id_lines = Map<Text, Int>()
+  var records = List<Record>(), problems = List<Problem>(), id_lines = Map<Text, Int>()
   {
-    headings = next_row(lines, edit line)
-      else fail BadFile { problems: [Problem { line: 1, message: "there's no header row" }] }
+    headings = next_row(lines, edit line) else {
+      problems.push(Problem { line: 1, message: "there's no header row" })
+      return Contents { records, problems }
+    }
 
     header = read_header(headings)
     spec var done = 1
     while next_row(lines, edit line) is some(row) {
       invariant 1 <= done <= rows.size and filled_lines(lines[line..]) == rows[done..]
-      invariant callouts.size + problems.size == done - 1
+      invariant records.size + problems.size == done - 1
       invariant if problems.is_empty() {
-        every at, callout in callouts { is_read_from(callout, rows[at + 1], rows[0], club) }
+        every at, record in records { is_read_from(record.callout, rows[at + 1], rows[0], club) }
       }
 
-      invariant every callout in callouts {
-        id_key(callout.id) returns _ and id_lines.has(id_key(callout.id))
+      invariant every record in records {
+        id_key(record.callout.id) returns _ and id_lines.has(id_key(record.callout.id))
       }
 
       spec done += 1
-      callouts.push(read_callout(row, line, header, club, edit id_lines)) catch e {
+      callout = read_callout(row, line, header, club, edit id_lines) catch e {
         problems.push(Problem { line, message: e.message })
+        continue
       }
+
+      records.push(Record { line, callout })
     }
   } catch BadRecord(bad) {
     problems.push(Problem { line, message: bad.message })
   }
 
-  if not problems.is_empty() { fail BadFile { problems } }
-  callouts
+  Contents { records, problems }
 }

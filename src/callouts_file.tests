@@ -1,5 +1,6 @@
 import random
 import ./incidents { Plan }
+import ./input { BadFile }
 import ./rates_file { read_club }
 import ./spellings { line_ends, respell_fault, respell_plate }
 
@@ -11,7 +12,11 @@ const open_quote = "a quote isn't closed, so the rest wasn't checked: each row h
 const odd_line_end = "a cell has a line break, so the rest wasn't checked: "
   + "each row has to be one line, and lines should end with LF or CR LF"
 
-fn read_all(text: Str) -> List<Callout> { read_callouts(text, read_club(rates)) }
+fn read_all(text: Str) -> List<Callout> {
+  contents = read_callouts(text, read_club(rates))
+  if not contents.problems.is_empty() { fail BadFile { problems: contents.problems } }
+  contents.records.map(record => record.callout)
+}
 
 fn problems(text: Str) -> List<Text> {
   _ = read_all(text) catch e { return e.problems.map(p => "{p.line else 0}: {p.message}") }
@@ -203,9 +208,8 @@ test "a cost that's too large to count is refused, whatever the limit" {
   miles = "90000000000000000"
   text = "{columns}\nC1,Ann,Basic,V1,belt,2027-01-04T09:30:00Z,{miles}"
   message = "the cost of {miles}.00 miles is too large to count"
-  expect read_callouts(text, read_club("{rates}longest tow = {miles}")) fails BadFile {
-    problems: [Problem { line: 2, message }],
-  }
+  expect read_callouts(text, read_club("{rates}longest tow = {miles}"))
+    == Contents { records: [], problems: [Problem { line: 2, message }] }
 }
 
 test "an invisible character doesn't make an id new" {
@@ -333,8 +337,13 @@ fn add_flaw(edit cells: List<Text>, edit order: List<Int>, flaw: Flaw) {
   }
 }
 
-// A file, with the callouts in its good rows and the lines that its bad rows start on.
-data Written { text: Text, callouts: List<Callout> = [], bad_lines: List<Int> = [] }
+// A file, with the callouts in its good rows and the lines that its good and bad rows start on.
+data Written {
+  text: Text,
+  callouts: List<Callout> = [],
+  good_lines: List<Int> = [],
+  bad_lines: List<Int> = [],
+}
 
 fn write_rows(rows: [Row], seed: u32) -> Written {
   var rng = random.new(seed), order = List.filled_by(8, at => Int(at))
@@ -376,6 +385,7 @@ fn write_rows(rows: [Row], seed: u32) -> Written {
       file.bad_lines.push(line)
     } else {
       file.callouts.push(callout)
+      file.good_lines.push(line)
     }
 
     file.text.add(row_text(cells, row_order, edit rng))
@@ -409,6 +419,13 @@ test "one bad row refuses the file, wherever it is" (flaw: Flaw, seed: u32) {
 test "the lines that are reported are those of the bad rows" (rows: List<Row>, seed: u32) {
   file = write_rows(rows, seed)
   expect refused_lines(file.text) == file.bad_lines
+}
+
+test "the good records keep their lines, even among bad ones" (rows: List<Row>, seed: u32) {
+  file = write_rows(rows, seed)
+  records = read_callouts(file.text, read_club(rates)).records
+  expect records.map(record => record.callout) == file.callouts
+  expect records.map(record => record.line) == file.good_lines
 }
 
 // A row with these flaws, and a note that's written as it is, with no quoting.

@@ -45,7 +45,8 @@ fn print_statements(rulings: [Ruling], rates: Rates) fails io.Error {
 fn run(options: Options) {
   // Nothing is billed unless both files were accepted whole.
   claim before io.with_stdout(_) {
-    rates_file.read_club returned _ and callouts_file.read_callouts returned _
+    rates_file.read_club returned _
+      and any callouts_file.read_callouts returned contents { contents.problems.is_empty() }
   }
 
   claim never uses Stdout except [io.with_stdout]
@@ -64,7 +65,9 @@ fn run(options: Options) {
     any callouts_file.read_callouts(_, used) returned accepted {
       rates_file.read_club returned used
         and any incidents.adjudicate(judged, rates) returned ruled {
-          judged == accepted and rates == used.rates and io.printed() == statements(ruled, rates)
+          judged == accepted.records.map(record => record.callout)
+            and rates == used.rates
+            and io.printed() == statements(ruled, rates)
         }
     }
   }
@@ -73,11 +76,12 @@ fn run(options: Options) {
     fail Failure.refused(options.rates.text(), bad)
   }
 
-  callouts = callouts_file.read_callouts(read_input(options.callouts), club) catch BadFile(bad) {
-    fail Failure.refused(options.callouts.text(), bad)
+  contents = callouts_file.read_callouts(read_input(options.callouts), club)
+  if not contents.problems.is_empty() {
+    fail Failure.refused(options.callouts.text(), BadFile { problems: contents.problems })
   }
 
-  rulings = incidents.adjudicate(callouts, club.rates)
+  rulings = incidents.adjudicate(contents.records.map(record => record.callout), club.rates)
   print_statements(rulings, club.rates) catch e {
     fail Failure.output_lost("the output is incomplete: {e.text()}")
   }

@@ -287,8 +287,9 @@ test "no damage to the file's structure loses a row" {
   new_byte = each(u8('\n'), '\r', ',', '"', ' ', '#')
   for position in 0..csv_of(rows).size {
     text = damaged(csv_of(rows), u16(position), new_byte).utf8_lossy()
-    callouts = callouts_file.read_callouts(text, club) catch _ { continue }
-    expect callouts.map(callout => callout.id).sorted() == ids_in(text)
+    contents = callouts_file.read_callouts(text, club)
+    if not contents.problems.is_empty() { continue }
+    expect contents.records.map(record => record.callout.id).sorted() == ids_in(text)
   }
 }
 
