@@ -11,7 +11,8 @@ import ./rates_file { Club }
 
 part callouts_file_spec
 
-pub data Record { line: Int, callout: Callout }
+// `key` is the callout's id, in the form that's compared.
+pub data Record { line: Int, key: Text, callout: Callout }
 
 // A file's good records, and the problems with the rest. Each list is in line order.
 pub data Contents { records: List<Record>, problems: List<Problem> }
@@ -112,31 +113,33 @@ fn read_miles(text: Str, longest_tow: Miles) -> Miles {
 
 // `id_lines` has the line of each id so far, by its key. A bad record adds its id too, so that one
 // run finds both it and its duplicate.
-fn read_callout(
+fn read_record(
   row: [Text],
   line: Int,
   header: Header,
   club: Club,
   edit id_lines: Map<Text, Int>,
-) -> Callout {
+) -> Record {
   claim if succeeds { row.size == header.width }
   claim if succeeds {
     every column: Column {
       header.positions.get(column) is some(at)
         and at < row.size
-        and has_value(result, column, row[at], club)
+        and has_value(result.callout, column, row[at], club)
     }
   }
 
   claim if succeeds {
-    id_key(result.id) returns _
-      and not (old id_lines).has(id_key(result.id))
-      and id_lines.has(id_key(result.id))
+    id_key(result.callout.id) returns _ and result.key == id_key(result.callout.id)
+  }
+
+  claim if succeeds {
+    not (old id_lines).has(result.key) and id_lines.has(result.key)
   }
 
   claim every used, _ in old id_lines { id_lines.has(used) }
-  claim if succeeds { result.miles <= club.longest_tow }
-  claim if succeeds { club.rates.cost(result.miles) is not none }
+  claim if succeeds { result.callout.miles <= club.longest_tow }
+  claim if succeeds { club.rates.cost(result.callout.miles) is not none }
 
   if row.size != header.width {
     fail BadRecord { message: "expected {header.width} cells, but found {row.size}" }
@@ -162,7 +165,8 @@ fn read_callout(
     fail BadRecord { message: "the cost of {miles} miles is too large to count" }
   }
 
-  Callout { time: towed_at, id, member, plan, breakdown: Breakdown { vehicle, fault }, miles }
+  breakdown = Breakdown { vehicle, fault }
+  Record { line, key, callout: Callout { time: towed_at, id, member, plan, breakdown, miles } }
 }
 
 const one_line_rule = "each row has to be one line"
@@ -232,10 +236,9 @@ pub fn read_callouts(text: Str, club: Club) -> Contents {
   claim every record in result.records { club.rates.cost(record.callout.miles) is not none }
 
   // No tow is billed twice under one id, however that id was typed or pasted.
+  claim every record in result.records { record.key == id_key(record.callout.id) }
   claim every at, record in result.records {
-    every i in 0..at {
-      id_key(result.records[i].callout.id) != id_key(record.callout.id)
-    }
+    every i in 0..at { result.records[i].key != record.key }
   }
 
   lines = text.lines()
@@ -257,16 +260,15 @@ pub fn read_callouts(text: Str, club: Club) -> Contents {
       }
 
       invariant every record in records {
-        id_key(record.callout.id) returns _ and id_lines.has(id_key(record.callout.id))
+        id_key(record.callout.id) returns _
+          and record.key == id_key(record.callout.id)
+          and id_lines.has(record.key)
       }
 
       spec done += 1
-      callout = read_callout(row, line, header, club, edit id_lines) catch e {
+      records.push(read_record(row, line, header, club, edit id_lines)) catch e {
         problems.push(Problem { line, message: e.message })
-        continue
       }
-
-      records.push(Record { line, callout })
     }
   } catch BadRecord(bad) {
     problems.push(Problem { line, message: bad.message })

@@ -7,8 +7,9 @@ import system
 import ./callouts_file
 import ./incidents { Ruling }
 import ./input { BadFile }
+import ./ledger { BadFiles, Refusal }
 import ./pricing { Rates }
-import ./rates_file
+import ./rates_file { Club }
 import ./report
 
 // Splits each tow's cost between the club and the member, and says why.
@@ -19,10 +20,14 @@ data Options {
 
 Options is cli.Cli { callouts as "CALLOUTS", rates as "RATES" }
 
-type Failure = refused(file: Text, BadFile) | unreadable(Text) | output_lost(Text)
+type Failure = refused(List<Refusal>) | unreadable(Text) | output_lost(Text)
 
 fn read_input(file: cli.File) -> Text {
   io.read_text(file.path()) catch e { fail Failure.unreadable(e.unquoted()) }
+}
+
+fn read_callouts_file(file: cli.File, club: Club) -> ledger.File {
+  ledger.File { name: file.text(), contents: callouts_file.read_callouts(read_input(file), club) }
 }
 
 // A blank line comes between statements.
@@ -44,10 +49,7 @@ fn print_statements(rulings: [Ruling], rates: Rates) fails io.Error {
 
 fn run(options: Options) {
   // Nothing is billed unless both files were accepted whole.
-  claim before io.with_stdout(_) {
-    rates_file.read_club returned _
-      and any callouts_file.read_callouts returned contents { contents.problems.is_empty() }
-  }
+  claim before io.with_stdout(_) { rates_file.read_club returned _ and ledger.merge returned _ }
 
   claim never uses Stdout except [io.with_stdout]
 
@@ -63,25 +65,21 @@ fn run(options: Options) {
   // What's printed is the statements for just the callouts that were read, at the club's rates.
   claim if succeeds {
     any callouts_file.read_callouts(_, used) returned accepted {
-      rates_file.read_club returned used
-        and any incidents.adjudicate(judged, rates) returned ruled {
-          judged == accepted.records.map(record => record.callout)
-            and rates == used.rates
-            and io.printed() == statements(ruled, rates)
+      rates_file.read_club returned used and any ledger.merge(file, _) returned merged {
+        file.contents == accepted and any incidents.adjudicate(judged, rates) returned ruled {
+          judged == merged.new and rates == used.rates and io.printed() == statements(ruled, rates)
         }
+      }
     }
   }
 
   club = rates_file.read_club(read_input(options.rates)) catch BadFile(bad) {
-    fail Failure.refused(options.rates.text(), bad)
+    fail Failure.refused([Refusal { file: options.rates.text(), problems: bad.problems }])
   }
 
-  contents = callouts_file.read_callouts(read_input(options.callouts), club)
-  if not contents.problems.is_empty() {
-    fail Failure.refused(options.callouts.text(), BadFile { problems: contents.problems })
-  }
-
-  rulings = incidents.adjudicate(contents.records.map(record => record.callout), club.rates)
+  callouts = read_callouts_file(options.callouts, club)
+  tows = ledger.merge(callouts, []) catch BadFiles(bad) { fail Failure.refused(bad.refusals) }
+  rulings = incidents.adjudicate(tows.new, club.rates)
   print_statements(rulings, club.rates) catch e {
     fail Failure.output_lost("the output is incomplete: {e.text()}")
   }
@@ -94,18 +92,18 @@ fn report_error(exit_code: u8, message: Str) -> u8 {
   io.report(exit_code, "towcover: {system.unquoted_line(message)}")
 }
 
-fn report_refusal(file: Str, bad: BadFile) -> u8 {
+fn report_refusals(refusals: [Refusal]) -> u8 {
   claim result == 1
 
-  for problem in bad.problems {
-    place = if problem.line is some(line) { "{file}:{line}" } else { "{file}" }
-    _ = report_error(1, "{place}: {problem.message}")
+  for refusal in refusals {
+    for problem in refusal.problems {
+      place = if problem.line is some(line) { "{refusal.file}:{line}" } else { refusal.file }
+      _ = report_error(1, "{place}: {problem.message}")
+    }
   }
 
-  report_error(
-    1,
-    "nothing was billed: mend {bad.problems.size.with_noun("problem", "problems")} and run again",
-  )
+  count = refusals.sum(refusal => refusal.problems.size)
+  report_error(1, "nothing was billed: mend {count.with_noun("problem", "problems")} and run again")
 }
 
 fn main() -> u8 {
@@ -119,7 +117,7 @@ fn main() -> u8 {
   options = cli.read<Options>("towcover") catch e { return cli.report(e) }
   run(options) catch failure {
     return match failure {
-      :refused(file, bad) => report_refusal(file, bad)
+      :refused(refusals) => report_refusals(refusals)
       :unreadable(message) => report_error(2, message)
       :output_lost(message) => report_error(3, message)
     }

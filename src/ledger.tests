@@ -1,0 +1,92 @@
+import ./callouts_file { read_callouts }
+import ./rates_file { read_club }
+
+// Basic and Twin cover the same miles, but are different plans.
+const rates = "hookup fee = 65\nrate per mile = 4.50\nplan Basic = 5\nplan Twin = 5\n"
+const columns = "id,member,plan,vehicle,fault,time,miles"
+const tow_cells = "Ann Lee,Basic,ABC 123,flat tire,2027-01-02T14:00:00Z,3"
+
+fn file_of(name: Str, rows: [Text]) -> File {
+  File { name, contents: read_callouts("{columns}\n{rows.join("\n")}", read_club(rates)) }
+}
+
+fn file_with(name: Str, ids: Str) -> File {
+  file_of(name, ids.words().map(id => "{id},{tow_cells}"))
+}
+
+fn ids(callouts: [Callout]) -> Text { callouts.map(callout => callout.id).join(" ") }
+
+fn outcome(callouts: File, billed_files: [File]) -> List<Text> {
+  tows = merge(callouts, billed_files) catch e {
+    return e.refusals.flat_map(bad => {
+      bad.problems.map(problem => "{bad.file}:{problem.line else 0}: {problem.message}")
+    })
+  }
+
+  ["billed: {ids(tows.billed)}", "new: {ids(tows.new)}", "copies: {tows.copies}"]
+}
+
+fn already_billed(id: Str, place: Str) -> Text {
+  "id \"{id}\" is already billed at {place}, and this row isn't a copy of that one"
+}
+
+test "with no billed files, every callout is new" {
+  expect outcome(file_with("today", "a b"), []) == ["billed: ", "new: a b", "copies: 0"]
+}
+
+test "copies are one tow, and only those in the callouts file are counted" {
+  expect outcome(file_with("today", "d b e"), [file_with("sat", "a b"), file_with("sun", "b a c")])
+    == ["billed: a b c", "new: d e", "copies: 1"]
+}
+
+test "a copy may write its plan, vehicle, fault, time and miles in another way" {
+  row = " C1 , Ann Lee ,BASIC,abc-123,Flat-tire.,2027-01-02T09:00:00.0000009-05:00,3.00"
+  expect outcome(file_of("today", [row]), [file_with("sat", "C1")])
+    == ["billed: C1", "new: ", "copies: 1"]
+}
+
+test "an id in another case is another tow" {
+  expect outcome(file_with("today", "c1"), [file_with("sat", "C1")])
+    == ["billed: C1", "new: c1", "copies: 0"]
+}
+
+test "a row with a billed id is a bad record if anything else differs, in either kind of file" {
+  (was, now) = each(
+    ("C1", "C\u{200b}1"),
+    ("C1", "Ｃ1"),
+    ("Ann Lee", "ann lee"),
+    ("Ann Lee", "Ann  Lee"),
+    ("Basic", "Twin"),
+    ("123", "124"),
+    ("tire", "tires"),
+    (":00Z", ":00.000001Z"),
+    ("Z,3", "Z,3.01"),
+  )
+  row = "C1,{tow_cells}".replace(was, now)
+  changed = file_of("changed", [row])
+  sat = file_with("sat", "C0 C1")
+  problems = ["changed:2: {already_billed(row.cut(',').0, "sat:3")}"]
+  expect outcome(changed, [sat]) == problems
+  expect outcome(file_with("today", ""), [sat, changed]) == problems
+}
+
+test "a file still can't have an id twice, even as copies" {
+  (once, twice) = (file_with("once", "a"), file_with("twice", "a a"))
+  problems: List<Text> = [`twice:3: id "a" is already used on line 2`]
+  expect outcome(twice, [once]) == problems and outcome(once, [twice]) == problems
+}
+
+test "every file's problems are listed by line, and a bad record hides no conflict" {
+  longer = "{tow_cells}0"
+  today = file_of("today", ["a,{longer}", "x", "b,{longer}"])
+  sat = file_of("sat", ["y", "a,{tow_cells}"])
+  sun = file_of("sun", ["a,{longer}", "b,{tow_cells}", "z"])
+  expect outcome(today, [file_with("fri", "c"), sat, sun]) == [
+    "today:2: {already_billed("a", "sat:3")}",
+    "today:3: expected 7 cells, but found 1",
+    "today:4: {already_billed("b", "sun:3")}",
+    "sat:2: expected 7 cells, but found 1",
+    "sun:2: {already_billed("a", "sat:3")}",
+    "sun:4: expected 7 cells, but found 1",
+  ]
+}
