@@ -1,11 +1,11 @@
-// towcover CALLOUTS RATES
+// towcover CALLOUTS RATES [BILLED...]
 //
-// Reads the two files, and prints a statement for each callout.
+// Reads the files, and prints a statement for each callout that no earlier run has billed.
 import cli
 import io
 import system
+import ./billing { Bill }
 import ./callouts_file
-import ./incidents { Ruling }
 import ./input { BadFile }
 import ./ledger { BadFiles, Refusal }
 import ./pricing { Rates }
@@ -16,9 +16,10 @@ import ./report
 data Options {
   callouts: cli.File,  // a CSV with the columns id, member, plan, vehicle, fault, time and miles
   rates: cli.File,  // lines such as "hookup fee = 65", "rate per mile = 4.50" and "plan Basic = 5"
+  billed: List<cli.File>,  // every callouts file that earlier runs billed
 }
 
-Options is cli.Cli { callouts as "CALLOUTS", rates as "RATES" }
+Options is cli.Cli { callouts as "CALLOUTS", rates as "RATES", billed as "BILLED" }
 
 type Failure = refused(List<Refusal>) | unreadable(Text) | output_lost(Text)
 
@@ -30,25 +31,25 @@ fn read_callouts_file(file: cli.File, club: Club) -> ledger.File {
   ledger.File { name: file.text(), contents: callouts_file.read_callouts(read_input(file), club) }
 }
 
-// A blank line comes between statements.
-fn spaced_statement(rulings: [Ruling], at: Size, rates: Rates) -> Text {
-  statement = report.statement(rulings, at, rates)
-  if at == 0 { statement } else { "\n{statement}" }
+// A blank line comes between entries.
+fn spaced_entry(bill: Bill, at: Size, rates: Rates) -> Text {
+  text = report.statement(bill.rulings, bill.entries[at].at, rates)
+  if at == 0 { text } else { "\n{text}" }
 }
 
-// Each ruling's statement, once and in order.
-spec fn statements(rulings: [Ruling], rates: Rates) -> [u8] {
-  range_list(0, rulings.size).flat_map(at => spaced_statement(rulings, at, rates).bytes)
+// Each entry's text, once and in order.
+spec fn output(bill: Bill, rates: Rates) -> [u8] {
+  range_list(0, bill.entries.size).flat_map(at => spaced_entry(bill, at, rates).bytes)
 }
 
-fn print_statements(rulings: [Ruling], rates: Rates) fails io.Error {
-  claim if succeeds { io.printed() == statements(rulings, rates) }
+fn print_bill(bill: Bill, rates: Rates) fails io.Error {
+  claim if succeeds { io.printed() == output(bill, rates) }
 
-  io.with_stdout(add => for at in 0..rulings.size { add(spaced_statement(rulings, at, rates)) })
+  io.with_stdout(add => for at in 0..bill.entries.size { add(spaced_entry(bill, at, rates)) })
 }
 
 fn run(options: Options) {
-  // Nothing is billed unless both files were accepted whole.
+  // Nothing is billed unless all the files were accepted whole.
   claim before io.with_stdout(_) { rates_file.read_club returned _ and ledger.merge returned _ }
 
   claim never uses Stdout except [io.with_stdout]
@@ -66,8 +67,11 @@ fn run(options: Options) {
   claim if succeeds {
     any callouts_file.read_callouts(_, used) returned accepted {
       rates_file.read_club returned used and any ledger.merge(file, _) returned merged {
-        file.contents == accepted and any incidents.adjudicate(judged, rates) returned ruled {
-          judged == merged.new and rates == used.rates and io.printed() == statements(ruled, rates)
+        file.contents == accepted and any billing.bill(billed, new, rates) returned made {
+          billed == merged.billed
+            and new == merged.new
+            and rates == used.rates
+            and io.printed() == output(made, rates)
         }
       }
     }
@@ -78,9 +82,13 @@ fn run(options: Options) {
   }
 
   callouts = read_callouts_file(options.callouts, club)
-  tows = ledger.merge(callouts, []) catch BadFiles(bad) { fail Failure.refused(bad.refusals) }
-  rulings = incidents.adjudicate(tows.new, club.rates)
-  print_statements(rulings, club.rates) catch e {
+  billed_files = options.billed.map(file => read_callouts_file(file, club))
+  tows = ledger.merge(callouts, billed_files) catch BadFiles(bad) {
+    fail Failure.refused(bad.refusals)
+  }
+
+  bill = billing.bill(tows.billed, take tows.new, club.rates)
+  print_bill(bill, club.rates) catch e {
     fail Failure.output_lost("the output is incomplete: {e.text()}")
   }
 }

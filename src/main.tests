@@ -300,3 +300,103 @@ test "a reader that goes away ends the tool with 141" with scenarios {
     expect process.wait_for_exit(1m) == 141
   })
 }
+
+const ann_first = "C1,Ann Lee,Basic,ABC 123,battery,2027-01-02T09:00:00-05:00,3"
+const ann_repeat = "C2,Ann Lee,Basic,ABC 123,battery,2027-01-03T22:30:00Z,12"
+
+test "a repeat of a billed tow draws on what that tow left" with scenarios {
+  stdout = """
+    C2: club pays $74.00, Ann Lee owes $45.00, of $119.00
+      ABC123 was towed 12 miles for battery at 2027-01-03T22:30:00Z.
+      Repeat of C1: same vehicle and fault, within 48 hours of 2027-01-02T14:00:00Z.
+      The Basic plan covers 5 miles per incident: 2 miles available, 0 miles left after this tow.
+      The club pays the $65.00 hookup fee and for 2 miles, and the member for 10 miles, at $4.50 a mile.
+
+    C3: club pays $155.00, Bo Diaz owes $0.00, of $155.00
+      XYZ789 was towed 20 miles for brakes at 2027-01-03T23:00:00Z.
+      New incident: no earlier tow of this vehicle for this fault.
+      The Plus plan covers 100 miles per incident: 100 miles available, 80 miles left after this tow.
+      The club pays the $65.00 hookup fee and for 20 miles, and the member for 0 miles, at $4.50 a mile.
+
+    """
+  with_tool(() => {
+    write_file("tows", csv_of([
+      ann_repeat,
+      "C3,Bo Diaz,Plus,XYZ 789,brakes,2027-01-03T23:00:00Z,20",
+    ]))
+    write_file("sat", csv_of([ann_first]))
+    expect run_command("tows rates sat") == CommandResult { stdout }
+  })
+}
+
+test "overlapping exports, each with its own header, bill no tow twice" with scenarios {
+  tows = csv_of([
+    "C2,Ann Lee,BASIC,abc-123,Battery.,2027-01-03T17:30:00-05:00,12.00",
+    "C4,Ann Lee,Basic,ABC 123,battery,2027-01-04T14:00:00Z,1",
+    "C5,Ann Lee,Basic,ABC 123,battery,2027-01-04T14:00:01Z,6",
+  ])
+  sun = """
+    miles,time,fault,vehicle,plan,member,id,note
+    12,2027-01-03T22:30:00Z,battery,ABC 123,Basic,Ann Lee,C2,paid
+    3,2027-01-02T14:00:00Z,battery,ABC123,Basic,Ann Lee,C1,
+
+    """
+  stdout = """
+    C4: club pays $65.00, Ann Lee owes $4.50, of $69.50
+      ABC123 was towed 1 mile for battery at 2027-01-04T14:00:00Z.
+      Repeat of C1: same vehicle and fault, within 48 hours of 2027-01-02T14:00:00Z.
+      The Basic plan covers 5 miles per incident: 0 miles available, 0 miles left after this tow.
+      The club pays the $65.00 hookup fee and for 0 miles, and the member for 1 mile, at $4.50 a mile.
+
+    C5: club pays $87.50, Ann Lee owes $4.50, of $92.00
+      ABC123 was towed 6 miles for battery at 2027-01-04T14:00:01Z.
+      New incident: over 48 hours since C1 opened the last one, at 2027-01-02T14:00:00Z.
+      The Basic plan covers 5 miles per incident: 5 miles available, 0 miles left after this tow.
+      The club pays the $65.00 hookup fee and for 5 miles, and the member for 1 mile, at $4.50 a mile.
+
+    """
+  with_tool(() => {
+    write_file("tows", tows)
+    write_file("sun", sun)
+    write_file("sat", csv_of([ann_first]))
+    expect run_command("tows rates sun sat") == CommandResult { stdout }
+  })
+}
+
+test "a billed callout can't be amended" with scenarios {
+  with_tool(() => {
+    write_file("tows", csv_of([ann_first.replace(",3", ",4"), ann_repeat]))
+    write_file("sat", csv_of([ann_first]))
+    stderr = "towcover: tows:2: id \"C1\" is already billed at sat:2, and this row isn't a copy of that one\n"
+      + "towcover: nothing was billed: mend 1 problem and run again\n"
+    expect run_command("tows rates sat") == CommandResult { exit_code: 1, stderr }
+  })
+}
+
+test "a bad record in a billed file stops the run, and every file's are listed" with scenarios {
+  with_tool(() => {
+    write_file("tows", csv_of([ann_repeat]))
+    write_file("fri", csv_of([]))
+    write_file("sat", csv_of([ann_first, "C7,Bo Diaz,Gold,XYZ 789,brakes,2027-01-02T15:00:00Z,2"]))
+    no_plan = "towcover: sat:3: plan \"Gold\" isn't in the rates file\n"
+    expect run_command("tows rates fri sat") == CommandResult {
+      exit_code: 1,
+      stderr: "{no_plan}towcover: nothing was billed: mend 1 problem and run again\n",
+    }
+
+    write_file("tows", csv_of(["{ann_repeat}00"]))
+    write_file("fri", "")
+    stderr = "towcover: tows:2: miles \"1200\" is too large: the longest tow is 1000 miles\n"
+      + "towcover: fri:1: there's no header row\n"
+      + "{no_plan}towcover: nothing was billed: mend 3 problems and run again\n"
+    expect run_command("tows rates fri sat") == CommandResult { exit_code: 1, stderr }
+  })
+}
+
+test "an unreadable billed file exits with 2, even after a bad record" with scenarios {
+  with_tool(() => {
+    write_file("bad", "")
+    expect run_command(each("tows rates x", "tows rates tows x", "bad rates bad x"))
+      == CommandResult { exit_code: 2, stderr: "towcover: x: no such file or folder\n" }
+  })
+}
