@@ -1,6 +1,7 @@
 // towcover CALLOUTS RATES [BILLED...]
 //
-// Reads the files, and prints a statement for each callout that no earlier run has billed.
+// Reads the files, and prints a statement for each callout that no earlier run has billed, and a
+// correction for each billed tow whose shares have changed.
 import cli
 import io
 import system
@@ -33,7 +34,7 @@ fn read_callouts_file(file: cli.File, club: Club) -> ledger.File {
 
 // A blank line comes between entries.
 fn spaced_entry(bill: Bill, at: Size, rates: Rates) -> Text {
-  text = report.statement(bill.rulings, bill.entries[at].at, rates)
+  text = report.entry_text(bill.rulings, bill.entries[at], rates)
   if at == 0 { text } else { "\n{text}" }
 }
 

@@ -400,3 +400,90 @@ test "an unreadable billed file exits with 2, even after a bad record" with scen
       == CommandResult { exit_code: 2, stderr: "towcover: x: no such file or folder\n" }
   })
 }
+
+test "a late tow that uses up the allowance corrects its billed repeat" with scenarios {
+  tows = csv_of([ann_first, "C6,Bo Diaz,Plus,XYZ 789,brakes,2027-01-05T08:00:00Z,20"])
+  billed = csv_of([ann_repeat])
+  stdout = """
+    C1: club pays $78.50, Ann Lee owes $0.00, of $78.50
+      ABC123 was towed 3 miles for battery at 2027-01-02T14:00:00Z.
+      New incident: no earlier tow of this vehicle for this fault.
+      The Basic plan covers 5 miles per incident: 5 miles available, 2 miles left after this tow.
+      The club pays the $65.00 hookup fee and for 3 miles, and the member for 0 miles, at $4.50 a mile.
+
+    Correction to C2: club pays $13.50 less, Ann Lee owes $13.50 more
+      Was: club $87.50, member $31.50. Now: club $74.00, member $45.00.
+      ABC123 was towed 12 miles for battery at 2027-01-03T22:30:00Z.
+      Repeat of C1: same vehicle and fault, within 48 hours of 2027-01-02T14:00:00Z.
+      The Basic plan covers 5 miles per incident: 2 miles available, 0 miles left after this tow.
+      The club pays the $65.00 hookup fee and for 2 miles, and the member for 10 miles, at $4.50 a mile.
+
+    C6: club pays $155.00, Bo Diaz owes $0.00, of $155.00
+      XYZ789 was towed 20 miles for brakes at 2027-01-05T08:00:00Z.
+      New incident: no earlier tow of this vehicle for this fault.
+      The Plus plan covers 100 miles per incident: 100 miles available, 80 miles left after this tow.
+      The club pays the $65.00 hookup fee and for 20 miles, and the member for 0 miles, at $4.50 a mile.
+
+    """
+  with_tool(() => {
+    write_file("tows", tows)
+    write_file("billed", billed)
+    expect run_command("tows rates billed") == CommandResult { stdout }
+  })
+}
+
+test "a late tow that moves the 48 hours gives a billed tow its own allowance" with scenarios {
+  tows = csv_of(["C9,Ann Lee,Basic,ABC 123,battery,2027-01-01T00:00:00Z,1"])
+  billed = csv_of([
+    "C1,Ann Lee,Basic,ABC 123,battery,2027-01-02T12:00:00Z,4",
+    "C2,Ann Lee,Basic,ABC 123,battery,2027-01-03T12:00:00Z,8",
+  ])
+  stdout = """
+    C9: club pays $69.50, Ann Lee owes $0.00, of $69.50
+      ABC123 was towed 1 mile for battery at 2027-01-01T00:00:00Z.
+      New incident: no earlier tow of this vehicle for this fault.
+      The Basic plan covers 5 miles per incident: 5 miles available, 4 miles left after this tow.
+      The club pays the $65.00 hookup fee and for 1 mile, and the member for 0 miles, at $4.50 a mile.
+
+    Correction to C2: club pays $18.00 more, Ann Lee owes $18.00 less
+      Was: club $69.50, member $31.50. Now: club $87.50, member $13.50.
+      ABC123 was towed 8 miles for battery at 2027-01-03T12:00:00Z.
+      New incident: over 48 hours since C9 opened the last one, at 2027-01-01T00:00:00Z.
+      The Basic plan covers 5 miles per incident: 5 miles available, 0 miles left after this tow.
+      The club pays the $65.00 hookup fee and for 5 miles, and the member for 3 miles, at $4.50 a mile.
+
+    """
+  with_tool(() => {
+    write_file("tows", tows)
+    write_file("billed", billed)
+    expect run_command("tows rates billed") == CommandResult { stdout }
+  })
+}
+
+test "a late tow that wins a tie sets another plan, for just its own fault" with scenarios {
+  tows = csv_of(["C1,Ann Lee,Basic,ABC 123,battery,2027-01-02T14:00:00Z,2"])
+  billed = csv_of([
+    "C2,Bo Diaz,Plus,ABC 123,battery,2027-01-02T14:00:00Z,60",
+    "C3,Bo Diaz,Plus,ABC 123,brakes,2027-01-02T18:00:00Z,60",
+  ])
+  stdout = """
+    C1: club pays $74.00, Ann Lee owes $0.00, of $74.00
+      ABC123 was towed 2 miles for battery at 2027-01-02T14:00:00Z.
+      New incident: no earlier tow of this vehicle for this fault.
+      The Basic plan covers 5 miles per incident: 5 miles available, 3 miles left after this tow.
+      The club pays the $65.00 hookup fee and for 2 miles, and the member for 0 miles, at $4.50 a mile.
+
+    Correction to C2: club pays $256.50 less, Bo Diaz owes $256.50 more
+      Was: club $335.00, member $0.00. Now: club $78.50, member $256.50.
+      ABC123 was towed 60 miles for battery at 2027-01-02T14:00:00Z.
+      Repeat of C1: same vehicle and fault, within 48 hours of 2027-01-02T14:00:00Z.
+      The Basic plan covers 5 miles per incident: 3 miles available, 0 miles left after this tow.
+      The club pays the $65.00 hookup fee and for 3 miles, and the member for 57 miles, at $4.50 a mile.
+
+    """
+  with_tool(() => {
+    write_file("tows", tows)
+    write_file("billed", billed)
+    expect run_command("tows rates billed") == CommandResult { stdout }
+  })
+}

@@ -1,7 +1,8 @@
 // Words each ruling for a clerk: who pays what, and why.
 import time
+import ./billing { Entry }
 import ./incidents { Callout, Ruling, has_right_reason, is_in_right_incident, repeats }
-import ./pricing { Rates, miles_text }
+import ./pricing { Cents, Rates, Shares, miles_text }
 
 fn time_text(callout: Callout) -> Text { time.Timestamp.of(callout.time).text() }
 
@@ -73,8 +74,15 @@ fn payment_reason(ruling: Ruling, rates: Rates) -> Text {
   "{club}, and the member for {excess}, at ${rates.per_mile} a mile."
 }
 
+// The four lines that end both a statement and a correction.
+fn reasons(rulings: [Ruling], at: Size, rates: Rates) -> Text {
+  ruling = rulings[at]
+  "  {tow_text(ruling.callout)}\n  {incident_reason(rulings, at)}\n"
+    + "  {allowance_reason(rulings, at)}\n  {payment_reason(ruling, rates)}\n"
+}
+
 // Returns the lines for the ruling at `at`. The other rulings give its reasons.
-pub fn statement(rulings: [Ruling], at: Size, rates: Rates) -> Text {
+fn statement(rulings: [Ruling], at: Size, rates: Rates) -> Text {
   require at < rulings.size
   spec tow = rulings[at].callout
   spec due = rulings[at].shares
@@ -83,15 +91,32 @@ pub fn statement(rulings: [Ruling], at: Size, rates: Rates) -> Text {
       + "  {tow_text(tow)}\n  {incident_reason(rulings, at)}\n"
   )
 
-  ruling = rulings[at]
-  callout = ruling.callout
-  shares = ruling.shares
-  """
-    {callout.id}: club pays ${shares.club}, {callout.member} owes ${shares.member}, of ${shares.cost}
-      {tow_text(callout)}
-      {incident_reason(rulings, at)}
-      {allowance_reason(rulings, at)}
-      {payment_reason(ruling, rates)}
+  callout = rulings[at].callout
+  shares = rulings[at].shares
+  "{callout.id}: club pays ${shares.club}, {callout.member} owes ${shares.member}, of ${shares.cost}\n"
+    + reasons(rulings, at, rates)
+}
 
-    """
+fn change_text(was: Cents, now: Cents) -> Text {
+  if now < was { "${was - now} less" } else { "${now - was} more" }
+}
+
+// Returns the lines for the ruling at `at`, whose tow `was` billed with other shares.
+fn correction(rulings: [Ruling], at: Size, was: Shares, rates: Rates) -> Text {
+  require at < rulings.size
+
+  callout = rulings[at].callout
+  now = rulings[at].shares
+  club = change_text(was.club, now.club)
+  member = change_text(was.member, now.member)
+  "Correction to {callout.id}: club pays {club}, {callout.member} owes {member}\n"
+    + "  Was: club ${was.club}, member ${was.member}. Now: club ${now.club}, member ${now.member}.\n"
+    + reasons(rulings, at, rates)
+}
+
+pub fn entry_text(rulings: [Ruling], entry: Entry, rates: Rates) -> Text {
+  match entry.was {
+    none => statement(rulings, entry.at, rates)
+    some(was) => correction(rulings, entry.at, was, rates)
+  }
 }
