@@ -1,5 +1,5 @@
 import ./incidents { Breakdown, Plan }
-import ./pricing { Miles }
+import ./pricing { Hundredths, Miles }
 
 const rates = Rates { hookup_fee: 65, per_mile: 4.50 }
 
@@ -40,4 +40,38 @@ test "a late tow can regroup a chain of incidents, days after its own has closed
     "d: 0.00 to 22.50",
     "e: 22.50 to 0.00",
   ]
+}
+
+// At a dollar a mile, the longest of these tows costs the most that can be counted.
+const dollar_a_mile = Rates { hookup_fee: 0, per_mile: 1 }
+const most: Miles = Hundredths.units(Int.max_value())
+const top = Cents.units(Int.max_value())
+
+fn tow_with(id: Str, after: Duration, miles: Miles, allowance: Miles) -> Callout {
+  Callout { ..tow(id, after, miles), plan: Plan { name: "Any", allowance } }
+}
+
+fn sums(billed: [Callout], new: [Callout]) -> (Cents, Cents, Cents)? {
+  total = try bill(billed, new, dollar_a_mile).total(0)
+  (total.club, total.members, total.cost)
+}
+
+test "a cost of one cent too many can't be totaled, though each share could" {
+  first = tow("a", 0h, most - 1)
+  expect sums([], [first, tow("b", 1h, 1)]) == (5, top - 5, top)
+  expect sums([], [first, tow("b", 1h, 1.01)]) is none
+}
+
+test "corrections alone can be too large to total, in either direction" {
+  (billed_plan, late_plan, club) = each((most, Miles(0), -top), (Miles(0), most, top))
+  billed = [tow_with("b", 1h, most, billed_plan), tow_with("d", 101h, 1, billed_plan)]
+  late = [tow_with("a", 0h, 0, late_plan), tow_with("c", 100h, 0, late_plan)]
+  expect sums(billed, late[..1]) == (club, -club, 0)
+  expect sums(billed, late) is none
+}
+
+test "a sum that a later correction brings back into range is counted" {
+  billed = [tow_with("b", 1h, most, most), tow_with("e", 201h, most, 0)]
+  late = [tow_with("a", 0h, 0, 0), tow_with("c", 100h, 1, 0), tow_with("d", 200h, 0, most)]
+  expect sums(billed, late) == (0, 1, 1)
 }

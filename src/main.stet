@@ -5,7 +5,7 @@
 import cli
 import io
 import system
-import ./billing { Bill }
+import ./billing { Bill, Total }
 import ./callouts_file
 import ./input { BadFile }
 import ./ledger { BadFiles, Refusal }
@@ -22,7 +22,7 @@ data Options {
 
 Options is cli.Cli { callouts as "CALLOUTS", rates as "RATES", billed as "BILLED" }
 
-type Failure = refused(List<Refusal>) | unreadable(Text) | output_lost(Text)
+type Failure = refused(List<Refusal>) | total_too_large | unreadable(Text) | output_lost(Text)
 
 fn read_input(file: cli.File) -> Text {
   io.read_text(file.path()) catch e { fail Failure.unreadable(e.unquoted()) }
@@ -32,21 +32,32 @@ fn read_callouts_file(file: cli.File, club: Club) -> ledger.File {
   ledger.File { name: file.text(), contents: callouts_file.read_callouts(read_input(file), club) }
 }
 
-// A blank line comes between entries.
-fn spaced_entry(bill: Bill, at: Size, rates: Rates) -> Text {
-  text = report.entry_text(bill.rulings, bill.entries[at], rates)
+// A blank line comes between entries, and between the last one and the total.
+fn spaced(at: Size, take text: Text) -> Text {
   if at == 0 { text } else { "\n{text}" }
 }
 
-// Each entry's text, once and in order.
-spec fn output(bill: Bill, rates: Rates) -> [u8] {
-  range_list(0, bill.entries.size).flat_map(at => spaced_entry(bill, at, rates).bytes)
+fn spaced_entry(bill: Bill, at: Size, rates: Rates) -> Text {
+  spaced(at, report.entry_text(bill.rulings, bill.entries[at], rates))
 }
 
-fn print_bill(bill: Bill, rates: Rates) fails io.Error {
-  claim if succeeds { io.printed() == output(bill, rates) }
+fn ending(bill: Bill, total: Total?) -> Text {
+  if total is some(sums) { spaced(bill.entries.size, report.total_text(sums)) } else { "" }
+}
 
-  io.with_stdout(add => for at in 0..bill.entries.size { add(spaced_entry(bill, at, rates)) })
+// Each entry's text, once and in order, and then any total.
+spec fn output(bill: Bill, total: Total?, rates: Rates) -> [u8] {
+  range_list(0, bill.entries.size).flat_map(at => spaced_entry(bill, at, rates).bytes)
+    + ending(bill, total).bytes
+}
+
+fn print_bill(bill: Bill, total: Total?, rates: Rates) fails io.Error {
+  claim if succeeds { io.printed() == output(bill, total, rates) }
+
+  io.with_stdout(add => {
+    for at in 0..bill.entries.size { add(spaced_entry(bill, at, rates)) }
+    add(ending(bill, total))
+  })
 }
 
 fn run(options: Options) {
@@ -72,7 +83,11 @@ fn run(options: Options) {
           billed == merged.billed
             and new == merged.new
             and rates == used.rates
-            and io.printed() == output(made, rates)
+            and io.printed() == output(
+              made,
+              if options.billed.is_empty() { none } else { made.total(merged.copies) },
+              rates,
+            )
         }
       }
     }
@@ -89,7 +104,12 @@ fn run(options: Options) {
   }
 
   bill = billing.bill(tows.billed, take tows.new, club.rates)
-  print_bill(bill, club.rates) catch e {
+  var total: Total? = none
+  if not options.billed.is_empty() {
+    total = bill.total(tows.copies) else fail Failure.total_too_large
+  }
+
+  print_bill(bill, total, club.rates) catch e {
     fail Failure.output_lost("the output is incomplete: {e.text()}")
   }
 }
@@ -127,6 +147,7 @@ fn main() -> u8 {
   run(options) catch failure {
     return match failure {
       :refused(refusals) => report_refusals(refusals)
+      :total_too_large => report_error(1, "nothing was billed: the total is too large to count")
       :unreadable(message) => report_error(2, message)
       :output_lost(message) => report_error(3, message)
     }

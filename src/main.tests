@@ -318,6 +318,8 @@ test "a repeat of a billed tow draws on what that tow left" with scenarios {
       The Plus plan covers 100 miles per incident: 100 miles available, 80 miles left after this tow.
       The club pays the $65.00 hookup fee and for 20 miles, and the member for 0 miles, at $4.50 a mile.
 
+    Total: 2 new, 0 corrected, 0 already billed: club pays $229.00, members owe $45.00, of $274.00
+
     """
   with_tool(() => {
     write_file("tows", csv_of([
@@ -353,6 +355,8 @@ test "overlapping exports, each with its own header, bill no tow twice" with sce
       New incident: over 48 hours since C1 opened the last one, at 2027-01-02T14:00:00Z.
       The Basic plan covers 5 miles per incident: 5 miles available, 0 miles left after this tow.
       The club pays the $65.00 hookup fee and for 5 miles, and the member for 1 mile, at $4.50 a mile.
+
+    Total: 2 new, 0 corrected, 1 already billed: club pays $152.50, members owe $9.00, of $161.50
 
     """
   with_tool(() => {
@@ -424,6 +428,8 @@ test "a late tow that uses up the allowance corrects its billed repeat" with sce
       The Plus plan covers 100 miles per incident: 100 miles available, 80 miles left after this tow.
       The club pays the $65.00 hookup fee and for 20 miles, and the member for 0 miles, at $4.50 a mile.
 
+    Total: 2 new, 1 corrected, 0 already billed: club pays $220.00, members owe $13.50, of $233.50
+
     """
   with_tool(() => {
     write_file("tows", tows)
@@ -451,6 +457,8 @@ test "a late tow that moves the 48 hours gives a billed tow its own allowance" w
       New incident: over 48 hours since C9 opened the last one, at 2027-01-01T00:00:00Z.
       The Basic plan covers 5 miles per incident: 5 miles available, 0 miles left after this tow.
       The club pays the $65.00 hookup fee and for 5 miles, and the member for 3 miles, at $4.50 a mile.
+
+    Total: 1 new, 1 corrected, 0 already billed: club pays $87.50, members owe -$18.00, of $69.50
 
     """
   with_tool(() => {
@@ -480,10 +488,32 @@ test "a late tow that wins a tie sets another plan, for just its own fault" with
       The Basic plan covers 5 miles per incident: 3 miles available, 0 miles left after this tow.
       The club pays the $65.00 hookup fee and for 3 miles, and the member for 57 miles, at $4.50 a mile.
 
+    Total: 1 new, 1 corrected, 0 already billed: club pays -$182.50, members owe $256.50, of $74.00
+
     """
   with_tool(() => {
     write_file("tows", tows)
     write_file("billed", billed)
     expect run_command("tows rates billed") == CommandResult { stdout }
+  })
+}
+
+test "sending a billed file again charges nobody" with scenarios {
+  with_tool(() => {
+    write_file("tows", csv_of([ann_first, ann_repeat]))
+    expect run_command(each("tows rates tows", "tows rates tows tows")) == CommandResult {
+      stdout: "Total: 0 new, 0 corrected, 2 already billed: club pays $0.00, members owe $0.00, of $0.00\n",
+    }
+  })
+}
+
+test "a total that's too large to count stops just a run that would print it" with scenarios {
+  with_tool(() => {
+    write_file("rates", rates.replace("65", "50000000000000000"))
+    write_file("tows", csv_of([ann_first, ann_repeat]))
+    write_file("empty", columns)
+    stderr = "towcover: nothing was billed: the total is too large to count\n"
+    expect run_command("tows rates empty") == CommandResult { exit_code: 1, stderr }
+    expect run_command("tows rates").exit_code == 0
   })
 }

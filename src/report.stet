@@ -1,6 +1,6 @@
 // Words each ruling for a clerk: who pays what, and why.
 import time
-import ./billing { Entry }
+import ./billing { Entry, Total }
 import ./incidents { Callout, Ruling, has_right_reason, is_in_right_incident, repeats }
 import ./pricing { Cents, Rates, Shares, miles_text }
 
@@ -119,4 +119,15 @@ pub fn entry_text(rulings: [Ruling], entry: Entry, rates: Rates) -> Text {
     none => statement(rulings, entry.at, rates)
     some(was) => correction(rulings, entry.at, was, rates)
   }
+}
+
+// A minus sign goes before the dollar sign.
+fn sum_text(sum: Cents) -> Text {
+  if sum < 0 { "-${sum.text().trim_prefix("-")}" } else { "${sum}" }
+}
+
+pub fn total_text(total: Total) -> Text {
+  counts = "{total.new} new, {total.corrected} corrected, {total.already_billed} already billed"
+  shares = "club pays {sum_text(total.club)}, members owe {sum_text(total.members)}"
+  "Total: {counts}: {shares}, of {sum_text(total.cost)}\n"
 }

@@ -52,3 +52,8 @@ test "a new incident's reason names the last one with its own vehicle and fault"
   expect incident_reason(rulings, 3)
     == "New incident: over 48 hours since b opened the last one, at 1970-01-03T02:00:00Z."
 }
+
+test "a negative sum has its sign before the dollar sign" {
+  expect [0, 1, -1, -1800, Int.min_value()].map(cents => sum_text(Cents.units(cents)))
+    == ["$0.00", "$0.01", "-$0.01", "-$18.00", "-$92233720368547758.08"]
+}
