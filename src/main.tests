@@ -517,3 +517,90 @@ test "a total that's too large to count stops just a run that would print it" wi
     expect run_command("tows rates").exit_code == 0
   })
 }
+
+// Draws rates and tows, and writes the rates file.
+fn random_club(edit rng: random.Rng) -> (Prices, List<Tow>) {
+  prices = Prices { hookup_fee: random_amount(90, edit rng), per_mile: random_amount(9, edit rng) }
+  plans = ["Basic", "Plus RV"].map(name => Plan { name, allowance: random_amount(15, edit rng) })
+  write_file("rates", settings_of(prices, plans).join("\n"))
+  (prices, List.filled_by(rng.below(40), number => random_tow(number, plans, edit rng)))
+}
+
+// Writes about a third of the tows, whatever their times, so that files overlap and tows come late.
+fn write_export(name: Str, tows: [Tow], edit rng: random.Rng) -> List<Tow> {
+  var chosen = tows.filter(_ => rng.below(3) == 0)
+  rng.shuffle(edit chosen)
+  write_file(name, csv_of(chosen.map(tow => row_of(tow, edit rng))))
+  chosen
+}
+
+test "with billed files too, the whole output is a simple model's" (seed: u32) with scenarios {
+  with_tool(() => {
+    var rng = random.new(seed), billed = List<Tow>()
+    (prices, tows) = random_club(edit rng)
+    names = List.filled_by(1 + rng.below(3), day => "day{day}")
+    for name in names {
+      for tow in write_export(name, tows, edit rng) { billed.push_unique(tow) }
+    }
+
+    today = write_export("tows", tows, edit rng)
+    expect run_command("tows rates {names.join(" ")}")
+      == CommandResult { stdout: model.output_after(billed, today, prices) }
+  })
+}
+
+test "shuffling the billed files or their rows changes no byte of the output" (seed: u32)
+    with scenarios {
+  with_tool(() => {
+    var rng = random.new(seed), names: List<Text> = ["fri", "sat", "sun"]
+    (_, tows) = random_club(edit rng)
+    files = (names + ["tows"]).map(name => (name, write_export(name, tows, edit rng)))
+    expected = run_command("tows rates {names.join(" ")}")
+    for (name, file_tows) in files {
+      var lines = file_tows.map(tow => row_of(tow, edit rng))
+      rng.shuffle(edit lines)
+      write_file(name, csv_of(lines))
+    }
+
+    rng.shuffle(edit names)
+    expect expected.exit_code == 0 and run_command("tows rates {names.join(" ")}") == expected
+  })
+}
+
+// Reads an amount such as "13.50, Ann" or "13.50 less, Ann", in cents.
+fn cents_at_start(text: Str) -> Int {
+  (amount, direction) = text.cut(',').0.cut(' ')
+  cents = amount.replace(".", "").to_int() else panic("{amount} is an amount")
+  if direction == "less" { -cents } else { cents }
+}
+
+// Posts each statement and correction to its tow's account, as a clerk would, from its first line.
+fn post(stdout: Str, edit accounts: Map<Text, (Int, Int)>) {
+  for line in first_lines(stdout) {
+    if line.is_empty() or line.starts_with("Total: ") { continue }
+    id = line.trim_prefix("Correction to ").cut(':').0
+    expect accounts.has(id) == line.starts_with("Correction to ")
+    amounts = line.split('$').list()
+    (club, member) = accounts.get(id) else (0, 0)
+    accounts[id] = (club + cents_at_start(amounts[1]), member + cents_at_start(amounts[2]))
+  }
+}
+
+test "run by run, each tow's statement and corrections add up to its bill from one run" (seed: u32)
+    with scenarios {
+  with_tool(() => {
+    var rng = random.new(seed), sent = List<Tow>(), billed_names = ""
+    var accounts = Map<Text, (Int, Int)>()
+    (_, tows) = random_club(edit rng)
+    for day in 0..4 {
+      for tow in write_export("day{day}", tows, edit rng) { sent.push_unique(tow) }
+      post(run_command("day{day} rates{billed_names}").stdout, edit accounts)
+      billed_names.add(" day{day}")
+    }
+
+    write_file("tows", csv_of(sent.map(tow => row_of(tow, edit rng))))
+    var from_one_run = Map<Text, (Int, Int)>()
+    post(run_command("tows rates").stdout, edit from_one_run)
+    expect accounts.size == sent.size and accounts == from_one_run
+  })
+}

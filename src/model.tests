@@ -52,7 +52,9 @@ fn incident_of(tow: Tow, earlier: [Tow]) -> (List<Tow>, Text) {
   (last, "Repeat of {first.id}: same vehicle and fault, within 48 hours of {opened}.")
 }
 
-fn statement(tow: Tow, earlier: [Tow], prices: Prices) -> Text {
+data Statement { tow: Tow, club: Int, member: Int, text: Text }
+
+fn statement(tow: Tow, earlier: [Tow], prices: Prices) -> Statement {
   alike = earlier.filter(other => other.vehicle == tow.vehicle and other.fault == tow.fault)
   (incident, reason) = incident_of(tow, alike)
   plan = (incident.first() else tow).plan
@@ -61,7 +63,7 @@ fn statement(tow: Tow, earlier: [Tow], prices: Prices) -> Text {
   left = max(available - tow.miles, 0)
   cost = prices.hookup_fee + charge(tow.miles, prices)
   owed = charge(excess, prices)
-  """
+  text = """
     {tow.id}: club pays ${two_places(cost - owed)}, {tow.member} owes ${two_places(owed)}, of ${two_places(cost)}
       {tow.vehicle} was towed {distance(tow.miles)} for {tow.fault} at {clock_text(tow.second)}Z.
       {reason}
@@ -69,10 +71,58 @@ fn statement(tow: Tow, earlier: [Tow], prices: Prices) -> Text {
       The club pays the ${two_places(prices.hookup_fee)} hookup fee and for {distance(tow.miles - excess)}, and the member for {distance(excess)}, at ${two_places(prices.per_mile)} a mile.
 
     """
+  Statement { tow, club: cost - owed, member: owed, text }
 }
 
-// All that the program should print.
-pub fn output(tows: [Tow], prices: Prices) -> Text {
+fn statements(tows: [Tow], prices: Prices) -> List<Statement> {
   in_order = tows.sorted_by(tow => (tow.second, tow.id[..]))
-  List.filled_by(tows.size, at => statement(in_order[at], in_order[..at], prices)).join("\n")
+  List.filled_by(tows.size, at => statement(in_order[at], in_order[..at], prices))
+}
+
+// All that the program should print, when it's given no billed files.
+pub fn output(tows: [Tow], prices: Prices) -> Text {
+  statements(tows, prices).map(statement => statement.text).join("\n")
+}
+
+fn dollars(cents: Int) -> Text {
+  "{if cents < 0 { "-" } else { "" }}${two_places(cents.abs())}"
+}
+
+fn difference(cents: Int) -> Text {
+  "{dollars(cents.abs())} {if cents > 0 { "more" } else { "less" }}"
+}
+
+fn correction(was: Statement, now: Statement) -> Text {
+  """
+    Correction to {now.tow.id}: club pays {difference(now.club - was.club)}, {now.tow.member} owes {difference(now.member - was.member)}
+      Was: club {dollars(was.club)}, member {dollars(was.member)}. Now: club {dollars(now.club)}, member {dollars(now.member)}.
+    {now.text.lines()[1..5].join("\n")}
+
+    """
+}
+
+// All that it should print for `tows`, when the billed files have each of `billed` at least once.
+pub fn output_after(billed: [Tow], tows: [Tow], prices: Prices) -> Text {
+  new = tows.filter(tow => not billed.has(tow))
+  before = statements(billed, prices)
+  var parts = List<Text>(), club = 0, members = 0
+  for now in statements(new + billed, prices) {
+    if before.first_where(was => was.tow == now.tow) is some(was) {
+      if (was.club, was.member) == (now.club, now.member) { continue }
+      parts.push(correction(was, now))
+      club += now.club - was.club
+      members += now.member - was.member
+    } else {
+      parts.push(now.text)
+      club += now.club
+      members += now.member
+    }
+  }
+
+  cost = new.sum(tow => prices.hookup_fee + charge(tow.miles, prices))
+  parts.push(
+    "Total: {new.size} new, {parts.size - new.size} corrected, {tows.size - new.size} already billed: "
+      + "club pays {dollars(club)}, members owe {dollars(members)}, of {dollars(cost)}\n"
+  )
+  parts.join("\n")
 }
