@@ -11,8 +11,7 @@ import ./rates_file { Club }
 
 part callouts_file_spec
 
-// `key` is the callout's id, in the form that's compared.
-pub data Record { line: Int, key: Text, callout: Callout }
+pub data Record { line: Int, callout: Callout }
 
 // A file's good records, and the problems with the rest. Each list is in line order.
 pub data Contents { records: List<Record>, problems: List<Problem> }
@@ -79,7 +78,7 @@ fn Header.cell(self, row: [Text], column: Column) -> Text {
 }
 
 // The form in which ids are compared. Unlike a name's, it keeps their case.
-fn id_key(id: Str) -> Text { unicode.nfc(plain_form(id)) }
+pub fn id_key(id: Str) -> Text { unicode.nfc(plain_form(id)) }
 
 // These are matched in a name's plain form, where each stands for all the ways of typing it.
 const plate_gaps = ascii_set(" -.")
@@ -130,11 +129,9 @@ fn read_record(
   }
 
   claim if succeeds {
-    id_key(result.callout.id) returns _ and result.key == id_key(result.callout.id)
-  }
-
-  claim if succeeds {
-    not (old id_lines).has(result.key) and id_lines.has(result.key)
+    id_key(result.callout.id) returns _
+      and not (old id_lines).has(id_key(result.callout.id))
+      and id_lines.has(id_key(result.callout.id))
   }
 
   claim every used, _ in old id_lines { id_lines.has(used) }
@@ -166,7 +163,7 @@ fn read_record(
   }
 
   breakdown = Breakdown { vehicle, fault }
-  Record { line, key, callout: Callout { time: towed_at, id, member, plan, breakdown, miles } }
+  Record { line, callout: Callout { time: towed_at, id, member, plan, breakdown, miles } }
 }
 
 const one_line_rule = "each row has to be one line"
@@ -236,9 +233,10 @@ pub fn read_callouts(text: Str, club: Club) -> Contents {
   claim every record in result.records { club.rates.cost(record.callout.miles) is not none }
 
   // No tow is billed twice under one id, however that id was typed or pasted.
-  claim every record in result.records { record.key == id_key(record.callout.id) }
   claim every at, record in result.records {
-    every i in 0..at { result.records[i].key != record.key }
+    every i in 0..at {
+      id_key(result.records[i].callout.id) != id_key(record.callout.id)
+    }
   }
 
   lines = text.lines()
@@ -260,9 +258,7 @@ pub fn read_callouts(text: Str, club: Club) -> Contents {
       }
 
       invariant every record in records {
-        id_key(record.callout.id) returns _
-          and record.key == id_key(record.callout.id)
-          and id_lines.has(record.key)
+        id_key(record.callout.id) returns _ and id_lines.has(id_key(record.callout.id))
       }
 
       spec done += 1

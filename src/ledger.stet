@@ -1,5 +1,5 @@
 // Puts a run's files together, and tells the tows that are already billed from the new ones.
-import ./callouts_file { Contents, Record }
+import ./callouts_file { Contents, Record, id_key }
 import ./incidents { Callout }
 import ./input { Problem }
 
@@ -21,19 +21,23 @@ fn originals_by_key(billed_files: [File]) -> Map<Text, Original> {
   var originals = Map<Text, Original>()
   for file in billed_files {
     for record in file.contents.records {
-      if not originals.has(record.key) {
-        originals[record.key] = Original { file: file.name, record }
-      }
+      key = id_key(record.callout.id)
+      if not originals.has(key) { originals[key] = Original { file: file.name, record } }
     }
   }
 
   originals
 }
 
+fn original_of(callout: Callout, originals: Map<Text, Original>) -> Original? {
+  // A run with no billed tows needn't work out each key again.
+  if originals.is_empty() { none } else { originals.get(id_key(callout.id)) }
+}
+
 // A callout holds its id and member as they're written, and the rest in the form that's compared,
 // so copies are equal callouts.
 fn conflict(record: Record, originals: Map<Text, Original>) -> Problem? {
-  original = try originals.get(record.key)
+  original = try original_of(record.callout, originals)
   if original.record.callout == record.callout { return none }
   place = "{original.file}:{original.record.line}"
   Problem {
@@ -59,7 +63,11 @@ pub fn merge(take callouts: File, billed_files: [File]) -> Tows {
   billed = originals.map((_, original) => original.record.callout)
   var new = List<Callout>(), copies: Size = 0
   for record in take callouts.contents.records {
-    if originals.has(record.key) { copies += 1 } else { new.push(take record.callout) }
+    if original_of(record.callout, originals) is none {
+      new.push(take record.callout)
+    } else {
+      copies += 1
+    }
   }
 
   Tows { billed, new, copies }

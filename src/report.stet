@@ -74,11 +74,17 @@ fn payment_reason(ruling: Ruling, rates: Rates) -> Text {
   "{club}, and the member for {excess}, at ${rates.per_mile} a mile."
 }
 
-// The four lines that end both a statement and a correction.
-fn reasons(rulings: [Ruling], at: Size, rates: Rates) -> Text {
+// A statement and a correction open differently, and then have the same four lines.
+fn with_reasons(opening: Str, rulings: [Ruling], at: Size, rates: Rates) -> Text {
   ruling = rulings[at]
-  "  {tow_text(ruling.callout)}\n  {incident_reason(rulings, at)}\n"
-    + "  {allowance_reason(rulings, at)}\n  {payment_reason(ruling, rates)}\n"
+  """
+    {opening}
+      {tow_text(ruling.callout)}
+      {incident_reason(rulings, at)}
+      {allowance_reason(rulings, at)}
+      {payment_reason(ruling, rates)}
+
+    """
 }
 
 // Returns the lines for the ruling at `at`. The other rulings give its reasons.
@@ -93,8 +99,8 @@ fn statement(rulings: [Ruling], at: Size, rates: Rates) -> Text {
 
   callout = rulings[at].callout
   shares = rulings[at].shares
-  "{callout.id}: club pays ${shares.club}, {callout.member} owes ${shares.member}, of ${shares.cost}\n"
-    + reasons(rulings, at, rates)
+  opening = "{callout.id}: club pays ${shares.club}, {callout.member} owes ${shares.member}, of ${shares.cost}"
+  with_reasons(opening, rulings, at, rates)
 }
 
 fn change_text(was: Cents, now: Cents) -> Text {
@@ -109,9 +115,11 @@ fn correction(rulings: [Ruling], at: Size, was: Shares, rates: Rates) -> Text {
   now = rulings[at].shares
   club = change_text(was.club, now.club)
   member = change_text(was.member, now.member)
-  "Correction to {callout.id}: club pays {club}, {callout.member} owes {member}\n"
-    + "  Was: club ${was.club}, member ${was.member}. Now: club ${now.club}, member ${now.member}.\n"
-    + reasons(rulings, at, rates)
+  opening = """
+    Correction to {callout.id}: club pays {club}, {callout.member} owes {member}
+      Was: club ${was.club}, member ${was.member}. Now: club ${now.club}, member ${now.member}.
+    """
+  with_reasons(opening, rulings, at, rates)
 }
 
 pub fn entry_text(rulings: [Ruling], entry: Entry, rates: Rates) -> Text {
