@@ -17,7 +17,44 @@ pub data BadFiles { refusals: List<Refusal> }
 // The first record that has an id, among all the billed files.
 data Original { file: Str, record: read Record }
 
+pub spec fn callouts_in(file: File) -> [Callout] {
+  file.contents.records.map(record => record.callout)
+}
+
+pub spec fn is_billed(callout: Callout, billed_files: [File]) -> Bool {
+  any file in billed_files {
+    any record in file.contents.records { record.callout == callout }
+  }
+}
+
+// Whether every billed row with this callout's id is a copy of it.
+spec fn agrees_with(callout: Callout, billed_files: [File]) -> Bool {
+  every file in billed_files {
+    every record in file.contents.records {
+      id_key(record.callout.id) returns _
+        and id_key(callout.id) returns _
+        and if id_key(record.callout.id) == id_key(callout.id) { record.callout == callout }
+    }
+  }
+}
+
+spec fn is_good(file: File, billed_files: [File]) -> Bool {
+  file.contents.problems.is_empty()
+    and every record in file.contents.records { agrees_with(record.callout, billed_files) }
+}
+
 fn originals_by_key(billed_files: [File]) -> Map<Text, Original> {
+  claim every key, original in result {
+    id_key(original.record.callout.id) returns _ and id_key(original.record.callout.id) == key
+  }
+
+  claim every _, original in result { is_billed(original.record.callout, billed_files) }
+  claim every file in billed_files {
+    every record in file.contents.records {
+      id_key(record.callout.id) returns _ and result.has(id_key(record.callout.id))
+    }
+  }
+
   var originals = Map<Text, Original>()
   for file in billed_files {
     for record in file.contents.records {
@@ -46,7 +83,16 @@ fn conflict(record: Record, originals: Map<Text, Original>) -> Problem? {
   }
 }
 
+spec fn is_copy_or_new(callout: Callout, originals: Map<Text, Original>) -> Bool {
+  original_of(callout, originals) returns _
+    and if original_of(callout, originals) is some(original) { original.record.callout == callout }
+}
+
 fn refusal(file: File, originals: Map<Text, Original>) -> Refusal? {
+  claim (result is none)
+    == (file.contents.problems.is_empty()
+      and file.contents.records.all(record => is_copy_or_new(record.callout, originals)))
+
   conflicts = file.contents.records.filter_map(record => conflict(record, originals))
   problems = file.contents.problems + conflicts
   if problems.is_empty() { return none }
@@ -55,6 +101,41 @@ fn refusal(file: File, originals: Map<Text, Original>) -> Refusal? {
 
 // Returns every tow or fails, since a bad record in one file could be a first tow for another.
 pub fn merge(take callouts: File, billed_files: [File]) -> Tows {
+  spec rows = callouts_in(old callouts)
+  claim succeeds
+    == (is_good(old callouts, billed_files)
+      and every file in billed_files { is_good(file, billed_files) })
+
+  // The billed tows are those of the billed files, and the new ones are all the other rows.
+  claim if succeeds {
+    every tow in result.billed { is_billed(tow, billed_files) }
+  }
+
+  claim if succeeds {
+    every file in billed_files {
+      every record in file.contents.records { result.billed.has(record.callout) }
+    }
+  }
+
+  claim if succeeds {
+    result.new == rows.filter(tow => not is_billed(tow, billed_files))
+  }
+
+  claim if succeeds { result.copies == rows.size - result.new.size }
+
+  // No tow is counted twice or billed again, however its id was typed or pasted.
+  claim if succeeds {
+    every at, tow in result.billed {
+      every i in 0..at { id_key(result.billed[i].id) != id_key(tow.id) }
+    }
+  }
+
+  claim if succeeds {
+    every tow in result.new {
+      every other in result.billed { id_key(other.id) != id_key(tow.id) }
+    }
+  }
+
   originals = originals_by_key(billed_files)
   var refusals = billed_files.filter_map(file => refusal(file, originals))
   if refusal(callouts, originals) is some(first) { refusals.insert(0, first) }
