@@ -136,6 +136,10 @@ pub fn merge(take callouts: File, billed_files: [File]) -> Tows {
     }
   }
 
+  claim if succeeds and rows.all_distinct(tow => tow.id) {
+    (result.new + result.billed).all_distinct(tow => tow.id)
+  }
+
   originals = originals_by_key(billed_files)
   var refusals = billed_files.filter_map(file => refusal(file, originals))
   if refusal(callouts, originals) is some(first) { refusals.insert(0, first) }

@@ -29,6 +29,8 @@ fn read_input(file: cli.File) -> Text {
 }
 
 fn read_callouts_file(file: cli.File, club: Club) -> ledger.File {
+  claim if succeeds { ledger.callouts_in(result).all_distinct(tow => tow.id) }
+
   ledger.File { name: file.text(), contents: callouts_file.read_callouts(read_input(file), club) }
 }
 
@@ -75,7 +77,16 @@ fn run(options: Options) {
     any io.read_text returned whole { text == whole }
   }
 
-  // What's printed is the statements for just the callouts that were read, at the club's rates.
+  // The files that are merged are those on the command line, read with the club's plans.
+  claim before ledger.merge(file, files) {
+    any rates_file.read_club returned used {
+      read_callouts_file(options.callouts, used) returned file
+        and files.size == options.billed.size
+        and every at, each in files { read_callouts_file(options.billed[at], used) returned each }
+    }
+  }
+
+  // What's printed is the bill for just the callouts that were read, at the club's rates.
   claim if succeeds {
     any callouts_file.read_callouts(_, used) returned accepted {
       rates_file.read_club returned used and any ledger.merge(file, _) returned merged {

@@ -104,12 +104,23 @@ fn statement(rulings: [Ruling], at: Size, rates: Rates) -> Text {
 }
 
 fn change_text(was: Cents, now: Cents) -> Text {
+  claim if now > was { result == "${now - was} more" }
+  claim if now < was { result == "${was - now} less" }
+
   if now < was { "${was - now} less" } else { "${now - was} more" }
 }
 
 // Returns the lines for the ruling at `at`, whose tow `was` billed with other shares.
 fn correction(rulings: [Ruling], at: Size, was: Shares, rates: Rates) -> Text {
   require at < rulings.size
+  spec tow = rulings[at].callout
+  spec due = rulings[at].shares
+  claim result.starts_with(
+    "Correction to {tow.id}: club pays {change_text(was.club, due.club)}, "
+      + "{tow.member} owes {change_text(was.member, due.member)}\n"
+      + "  Was: club ${was.club}, member ${was.member}. Now: club ${due.club}, member ${due.member}.\n"
+      + "  {tow_text(tow)}\n  {incident_reason(rulings, at)}\n"
+  )
 
   callout = rulings[at].callout
   now = rulings[at].shares
@@ -123,6 +134,9 @@ fn correction(rulings: [Ruling], at: Size, was: Shares, rates: Rates) -> Text {
 }
 
 pub fn entry_text(rulings: [Ruling], entry: Entry, rates: Rates) -> Text {
+  claim if entry.was is none { result == statement(rulings, entry.at, rates) }
+  claim if entry.was is some(was) { result == correction(rulings, entry.at, was, rates) }
+
   match entry.was {
     none => statement(rulings, entry.at, rates)
     some(was) => correction(rulings, entry.at, was, rates)
