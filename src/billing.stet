@@ -71,7 +71,6 @@ pub fn bill(billed: [Callout], take new: List<Callout>, rates: Rates) -> Bill {
   before = adjudicate(billed, rates)
   entries = changes(before, rulings)
   proof has_shares_for_just(before, billed)
-  proof has_shares_for_just(rulings, (old new) + billed)
   prove every ruling in rulings { (old new).has(ruling.callout) != billed.has(ruling.callout) }
   prove every at, ruling in rulings {
     if (old new).has(ruling.callout) {

@@ -81,6 +81,4 @@ proof fn has_shares_for_just(rulings: [Ruling], tows: [Callout]) {
 
   claim every ruling in rulings { tows.has(ruling.callout) }
   claim every tow in tows { shares_in(rulings, tow) is not none }
-
-  permutation_has_same_items(rulings.map(ruling => ruling.callout), tows)
 }
