@@ -29,6 +29,12 @@ fn read_input(file: cli.File) -> Text {
 }
 
 fn read_callouts_file(file: cli.File, club: Club) -> ledger.File {
+  claim if succeeds {
+    any callouts_file.read_callouts(_, used) returned contents {
+      identical(used, club) and contents == result.contents
+    }
+  }
+
   claim if succeeds { ledger.callouts_in(result).all_distinct(tow => tow.id) }
 
   ledger.File { name: file.text(), contents: callouts_file.read_callouts(read_input(file), club) }
