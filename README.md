@@ -16,15 +16,15 @@ It prints a statement for each callout, in time order, with times in UTC. The se
       The club pays the $65.00 hookup fee and for 2 miles, and the member for 10 miles, at $4.50 a mile.
 
 ## The files
-Both are UTF-8. Miles and dollars are plain numbers with up to two decimal places.
+All are UTF-8. Miles and dollars are plain numbers with up to two decimal places.
 
 **Callouts** are CSV, with these columns in any order. Other columns are ignored.
 
     id,member,plan,vehicle,fault,time,miles
     C1,Ann Lee,Basic,ABC 123,battery,2027-01-02T09:00:00-05:00,3
 
-Each `id` is unique, `plan` is one from the rates file, and `time` ends with an offset or `Z`.
-A run knows only its own file, so **include the first tow of every incident that's in it.**
+Each `id` is unique in its file, `plan` is one from the rates file, and `time` ends with an offset or
+`Z`.
 
 **Each row is one line.** A quoted cell may have commas and doubled quotes, but a line break of any
 kind is a bad record, even in a heading or a note.
@@ -44,6 +44,42 @@ ends partway through `112.25`, that tow may be billed as 11 miles.
 `longest tow` is optional, and is 1000 miles if it isn't set. A callout of more miles than that, such
 as an odometer reading, is a bad record. The limit is on each tow, and not on an incident's total.
 
+## Billing day by day
+A run knows only the files that it's given. After the rates, give those that earlier runs billed:
+
+    tmp/towcover today.csv rates.txt billed/*.csv
+
+Each is a callouts file with its own header. All the tows are ruled on together, but only the new
+ones, which are in no billed file, get statements. No file is written, so add `today.csv` to the
+billed files yourself once it's billed.
+
+**Copies.** An id may be in several files, if the rows are copies: the same id and member letter for
+letter, and the same plan, vehicle, fault, instant and miles, however those are written. Copies are
+one tow. Any other row with a billed id is a bad record.
+
+**Corrections.** A tow that's reported late can use up an allowance, set another plan or move the 48
+hours. Each billed tow whose shares change gets a correction, in time order among the statements. It
+has these two lines, and then the last four of its statement as it now stands:
+
+    Correction to C2: club pays $13.50 less, Ann Lee owes $13.50 more
+      Was: club $87.50, member $31.50. Now: club $74.00, member $45.00.
+
+**The total** ends a run that has billed files:
+
+    Total: 2 new, 1 corrected, 0 already billed: club pays $220.00, members owe $13.50, of $233.50
+
+"Already billed" counts the rows of the callouts file that are copies. The two shares add up the
+statements and the corrections, so either may be negative. "Of" is the cost of the new tows.
+
+**Limits.**
+- The program can't know what was really charged. It prices every tow by the rates given, so
+  **changing the rates makes no correction.**
+- Billed files are checked by those rates too, so old plans have to stay listed, and `longest tow`
+  can't go below a billed tow's miles.
+- A billed callout can't be amended.
+- **Give every billed file,** since even an old tow can decide where a later incident begins. A year
+  of daily files takes seconds at most.
+
 ## The same vehicle and fault
 Case doesn't count. A vehicle ignores spaces, dashes and full stops, so `abc-123` and `A.B.C.123` are
 `ABC 123`. In a fault, each dash, full stop and comma counts as a space, and extra spaces are dropped,
@@ -59,20 +95,21 @@ left of the allowance. Each of those amounts is rounded to the nearest cent, wit
 up. The club pays the rest, which includes the hookup fee on every tow, even a repeat.
 
 ## Bad records
-If any record is bad, nothing is billed, since skipping a first tow would give its repeat a fresh
+If any file has a bad record, nothing is billed, since skipping a first tow would give its repeat a fresh
 allowance. The bad records are listed on standard error, by file and line.
 
-The exit code is 0 if everything was billed, 1 for bad records, 2 for wrong arguments or a file that
-can't be read, and 3 if the output couldn't be written. A closed pipe, as with `| head`, gives 141.
+The exit code is 0 if everything was billed, 1 for bad records or a total that's too large to count,
+2 for wrong arguments or a file that can't be read, and 3 if the output couldn't be written. A closed
+pipe, as with `| head`, gives 141.
 
 ## What's proved, and what's only tested
 The proofs cover runs that finish. They don't rule out a crash, such as running out of memory.
 
-**Reading.** It's proved that if the callouts file is accepted:
+**Reading.** It's proved that if a callouts file or a billed file is accepted:
 - Each line below the header, unless its cells are blank, becomes exactly one callout. Its values
   come from that line's cells, under the right headings.
 - No callout has more miles than the longest tow.
-- No two callouts have the same id, and each one's cost is small enough to count exactly.
+- No two of its callouts have the same id, and each one's cost is small enough to count exactly.
 
 That doesn't say which files are accepted. It's only tested that good files are, that each bad
 record is found and reported on its line, and that every kind of line break in a cell is refused.
@@ -94,19 +131,39 @@ Unicode, and both plates and faults with every punctuation mark and symbol.
 
 That no amount is negative is checked on every run.
 
+**Billed files.** It's proved, for the callouts that were read, that:
+- The files are accepted together just when none has a bad record of its own, and all the rows that
+  share an id are copies.
+- Every tow in a billed file is ruled on once, however many copies it has.
+- Each new callout gets one statement, and no billed tow gets another. A billed tow gets one
+  correction if its shares have changed, and otherwise nothing.
+- Sending a billed file again charges nobody.
+- If the earlier runs charged each tow what one run over the billed tows would, then with this run's
+  statement or correction it's been charged what one run over all the tows would. That takes the
+  same rates, and every earlier file.
+- What a correction adds to one share, it takes from the other.
+- The order of the billed tows and of the new ones changes no statement or correction.
+- The total's counts and sums are exact, and it's refused just when a sum is too large to count.
+
+Two of those are proved for one run's tows, and only tested from files to output: that a whole series
+of runs adds up, and that shuffling the files or their rows changes no byte.
+
 **Printing.** It's proved that:
-- No statement is printed unless both files were accepted.
-- A run that bills prints one statement for each callout that was read, in time order, and nothing
-  else on standard output but the blank lines between them.
-- When it's asked to bill, it exits with 0 only if every statement was printed.
-- A statement's first line has its own callout's id, member, two shares and cost.
-- Its third line is true. "Repeat of" names the first tow of its incident. "No earlier tow" means
-  that the file has none of that vehicle for that fault. "Over 48 hours since" names the tow that
-  opened the last such incident, which was over 48 hours before.
+- Nothing is billed unless all the files were accepted.
+- A run that bills prints those statements and corrections in time order, and then the total if it
+  has billed files. It prints nothing else on standard output but the blank lines between them.
+- When it's asked to bill, it exits with 0 only if all of that was printed.
+- A statement's first line has its own callout's id, member, two shares and cost. A correction's
+  first two have its id, member, old and new shares, and how much more or less each share is.
+- The line that gives the incident is true. "Repeat of" names the first tow of its incident. "No
+  earlier tow" means that no file has one of that vehicle for that fault. "Over 48 hours since" names
+  the tow that opened the last such incident, which was over 48 hours before.
 
-A statement's other lines, which give the tow, the allowance and the miles that each side pays for,
+The other lines, which give the tow, the allowance, the miles that each side pays for and the total,
 are only tested. So are the way that times are written, that no name adds a line to a statement,
-the error messages and which code each failure exits with. One test compares the command's whole
-output with a plain model's, on drawn rates, tows, spellings and time zones.
+the error messages and which code each failure exits with. Two tests compare the command's whole
+output with a plain model's, with and without billed files, on drawn rates, tows, spellings and time
+zones.
 
-A million callouts took about 3 seconds and 800 MB.
+A million callouts took about 3 seconds and 800 MB. A day's run took 0.3 seconds after a year of
+daily files with 73,000 tows, and 4 seconds and 1 GB after a million billed tows.
