@@ -16,7 +16,8 @@ These hold across the callouts file and all the billed files.
 5. Shuffling the billed files, or any file's rows, changes nothing on standard output.
 6. Nobody is billed if any file has a bad record, since that record could be another's first tow.
 7. Each new callout's statement is printed exactly once, with its own amounts and true reasons. A
-   billed tow gets one correction if its shares have changed, and otherwise nothing.
+   billed tow gets one correction if its shares have changed, and otherwise nothing. `--member`
+   narrows this to that member's tows.
 8. In an accepted file, each line below the header is a blank row or is exactly one callout.
 9. A repeat never gets a fresh allowance because of a dash or a full stop, or a comma in its fault. A
    fault in different words still gets its own.
@@ -25,6 +26,10 @@ These hold across the callouts file and all the billed files.
     corrections equals its bill from one run over them all, given the same rates and every earlier
     file.
 12. No callout is billed twice, so sending a billed file again charges nobody.
+13. With `--member`, no other member's statement or correction is printed, and none of this member's
+    is left out. Each is the one that the whole run would print.
+14. The total adds up exactly the statements and corrections that are printed above it.
+15. A name that has no tow in any file is refused, so it never looks like a member who owes nothing.
 
 ## Other rules
 - Each callout has its own `id`, and names the `plan` that its member held at the time.
@@ -63,3 +68,8 @@ These hold across the callouts file and all the billed files.
 - Problems are listed in the order of the command line, and then by line. A refused file's good rows
   are still compared with the other files' rows.
 - The first unreadable file ends the run, and no bad record is listed then.
+- With `--member`, unreadable files and bad records are reported before an unknown name, since a bad
+  record could be that member's only tow.
+- With `--member`, only that member's sums have to fit, whether or not the whole run's would.
+- A name of only spaces and invisible characters is blank. It's refused before any file is read, and
+  so is a second `--member`, since dropping either name would hide that member's bills.
