@@ -5,9 +5,9 @@ import ./input { Problem }
 
 pub data File { name: Text, contents: Contents }
 
-// Each tow is here once, however many files have it. `copies` counts the rows of the callouts file
-// that are already billed.
-pub data Tows { billed: List<Callout>, new: List<Callout>, copies: Size }
+// Each tow is in `billed` or `new` once, however many files have it. `copies` has the rows of the
+// callouts file that are already billed.
+pub data Tows { billed: List<Callout>, new: List<Callout>, copies: List<Callout> }
 
 pub data Refusal { file: Text, problems: List<Problem> }
 
@@ -121,7 +121,11 @@ pub fn merge(take callouts: File, billed_files: [File]) -> Tows {
     result.new == rows.filter(tow => not is_billed(tow, billed_files))
   }
 
-  claim if succeeds { result.copies == rows.size - result.new.size }
+  claim if succeeds {
+    result.copies == rows.filter(tow => is_billed(tow, billed_files))
+  }
+
+  claim if succeeds { result.copies.size == rows.size - result.new.size }
 
   // No tow is counted twice or billed again, however its id was typed or pasted.
   claim if succeeds {
@@ -146,12 +150,12 @@ pub fn merge(take callouts: File, billed_files: [File]) -> Tows {
   if not refusals.is_empty() { fail BadFiles { refusals } }
 
   billed = originals.map((_, original) => original.record.callout)
-  var new = List<Callout>(), copies: Size = 0
+  var new = List<Callout>(), copies = List<Callout>()
   for record in take callouts.contents.records {
     if original_of(record.callout, originals) is none {
       new.push(take record.callout)
     } else {
-      copies += 1
+      copies.push(take record.callout)
     }
   }
 

@@ -23,7 +23,7 @@ fn outcome(callouts: File, billed_files: [File]) -> List<Text> {
     })
   }
 
-  ["billed: {ids(tows.billed)}", "new: {ids(tows.new)}", "copies: {tows.copies}"]
+  ["billed: {ids(tows.billed)}", "new: {ids(tows.new)}", "copies: {ids(tows.copies)}"]
 }
 
 fn already_billed(id: Str, place: Str) -> Text {
@@ -31,23 +31,23 @@ fn already_billed(id: Str, place: Str) -> Text {
 }
 
 test "with no billed files, every callout is new" {
-  expect outcome(file_with("today", "a b"), []) == ["billed: ", "new: a b", "copies: 0"]
+  expect outcome(file_with("today", "a b"), []) == ["billed: ", "new: a b", "copies: "]
 }
 
 test "copies are one tow, and only those in the callouts file are counted" {
   expect outcome(file_with("today", "d b e"), [file_with("sat", "a b"), file_with("sun", "b a c")])
-    == ["billed: a b c", "new: d e", "copies: 1"]
+    == ["billed: a b c", "new: d e", "copies: b"]
 }
 
 test "a copy may write its plan, vehicle, fault, time and miles in another way" {
   row = " C1 , Ann Lee ,BASIC,abc-123,Flat-tire.,2027-01-02T09:00:00.0000009-05:00,3.00"
   expect outcome(file_of("today", [row]), [file_with("sat", "C1")])
-    == ["billed: C1", "new: ", "copies: 1"]
+    == ["billed: C1", "new: ", "copies: C1"]
 }
 
 test "an id in another case is another tow" {
   expect outcome(file_with("today", "c1"), [file_with("sat", "C1")])
-    == ["billed: C1", "new: c1", "copies: 0"]
+    == ["billed: C1", "new: c1", "copies: "]
 }
 
 test "a row with a billed id is a bad record if anything else differs, in either kind of file" {

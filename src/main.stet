@@ -102,7 +102,7 @@ fn run(options: Options) {
             and rates == used.rates
             and io.printed() == output(
               made,
-              if options.billed.is_empty() { none } else { made.total(merged.copies) },
+              if options.billed.is_empty() { none } else { made.total(merged.copies.size) },
               rates,
             )
         }
@@ -123,7 +123,7 @@ fn run(options: Options) {
   bill = billing.bill(tows.billed, take tows.new, club.rates)
   var total: Total? = none
   if not options.billed.is_empty() {
-    total = bill.total(tows.copies) else fail Failure.total_too_large
+    total = bill.total(tows.copies.size) else fail Failure.total_too_large
   }
 
   print_bill(bill, total, club.rates) catch e {
