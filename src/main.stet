@@ -1,4 +1,4 @@
-// towcover CALLOUTS RATES [BILLED...]
+// towcover CALLOUTS RATES [BILLED...] [--member NAME]
 //
 // Reads the files, and prints a statement for each callout that no earlier run has billed, and a
 // correction for each billed tow whose shares have changed.
@@ -9,6 +9,7 @@ import ./billing { Bill, Total }
 import ./callouts_file
 import ./input { BadFile }
 import ./ledger { BadFiles, Refusal }
+import ./members { Member }
 import ./pricing { Rates }
 import ./rates_file { Club }
 import ./report
@@ -18,9 +19,12 @@ data Options {
   callouts: cli.File,  // a CSV with the columns id, member, plan, vehicle, fault, time and miles
   rates: cli.File,  // lines such as "hookup fee = 65", "rate per mile = 4.50" and "plan Basic = 5"
   billed: List<cli.File>,  // every callouts file that earlier runs billed
+  member: Text?,  // show just this member's statements and corrections, and total just those
 }
 
-Options is cli.Cli { callouts as "CALLOUTS", rates as "RATES", billed as "BILLED" }
+Options is cli.Cli {
+  callouts as "CALLOUTS", rates as "RATES", billed as "BILLED", member as "--member NAME"
+}
 
 type Failure = refused(List<Refusal>) | total_too_large | unreadable(Text) | output_lost(Text)
 
@@ -120,10 +124,17 @@ fn run(options: Options) {
     fail Failure.refused(bad.refusals)
   }
 
-  bill = billing.bill(tows.billed, take tows.new, club.rates)
+  // Everyone's tows are ruled on first, since members who share a vehicle share its allowance.
+  var bill = billing.bill(tows.billed, take tows.new, club.rates), already_billed = tows.copies.size
+  if options.member is some(name) {
+    member = Member(name)
+    bill = member.part_of(bill)
+    already_billed = member.count_in(tows.copies)
+  }
+
   var total: Total? = none
   if not options.billed.is_empty() {
-    total = bill.total(tows.copies.size) else fail Failure.total_too_large
+    total = bill.total(already_billed) else fail Failure.total_too_large
   }
 
   print_bill(bill, total, club.rates) catch e {

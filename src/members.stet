@@ -1,0 +1,19 @@
+// Picks one member's part out of a run.
+import ./billing { Bill }
+import ./incidents { Callout }
+import ./input { name_key }
+
+// A name, in the form that's compared. Two people with one name are one Member.
+pub type Member { key: Text }
+
+pub fn Member.new(name: Str) -> Member { Member { key: name_key(name) } }
+
+fn Member.called_for(self, tow: Callout) -> Bool { name_key(tow.member) == @key }
+
+// Every ruling stays, since another member's tow can be the reason for one of theirs.
+pub fn Member.part_of(self, take bill: Bill) -> Bill {
+  entries = bill.entries.filter(entry => @called_for(bill.rulings[entry.at].callout))
+  Bill { rulings: take bill.rulings, entries }
+}
+
+pub fn Member.count_in(self, tows: [Callout]) -> Size { tows.count(tow => @called_for(tow)) }
