@@ -19,14 +19,20 @@ data Options {
   callouts: cli.File,  // a CSV with the columns id, member, plan, vehicle, fault, time and miles
   rates: cli.File,  // lines such as "hookup fee = 65", "rate per mile = 4.50" and "plan Basic = 5"
   billed: List<cli.File>,  // every callouts file that earlier runs billed
-  member: Text?,  // show just this member's statements and corrections, and total just those
+  // show just this member's statements and corrections, and total just those
+  member: members.Name?,
 }
 
 Options is cli.Cli {
   callouts as "CALLOUTS", rates as "RATES", billed as "BILLED", member as "--member NAME"
 }
 
-type Failure = refused(List<Refusal>) | total_too_large | unreadable(Text) | output_lost(Text)
+type Failure =
+  | refused(List<Refusal>)
+  | unknown_member(Text)
+  | total_too_large
+  | unreadable(Text)
+  | output_lost(Text)
 
 fn read_input(file: cli.File) -> Text {
   io.read_text(file.path()) catch e { fail Failure.unreadable(e.unquoted()) }
@@ -128,6 +134,7 @@ fn run(options: Options) {
   var bill = billing.bill(tows.billed, take tows.new, club.rates), already_billed = tows.copies.size
   if options.member is some(name) {
     member = Member(name)
+    if not member.is_in(bill) { fail Failure.unknown_member(name) }
     bill = member.part_of(bill)
     already_billed = member.count_in(tows.copies)
   }
@@ -171,10 +178,11 @@ fn main() -> u8 {
   claim after cli.read<Options>(_, _, _, _, _) returned parsed { run(parsed) called }
   claim if run called { (result == 0) == (run returned _) }
 
-  options = cli.read<Options>("towcover") catch e { return cli.report(e) }
+  options = cli.read<Options>("towcover", reject_repeats: true) catch e { return cli.report(e) }
   run(options) catch failure {
     return match failure {
       :refused(refusals) => report_refusals(refusals)
+      :unknown_member(name) => report_error(2, "no callouts for member \"{name}\"")
       :total_too_large => report_error(1, "nothing was billed: the total is too large to count")
       :unreadable(message) => report_error(2, message)
       :output_lost(message) => report_error(3, message)

@@ -752,3 +752,37 @@ test "only the member's own total has to be small enough to count" with scenario
       == CommandResult { exit_code: 1, stderr }
   })
 }
+
+test "a name with no tow in any file is a mistake, and is repeated as it was given" with scenarios {
+  name = each("Ann Leigh", "Ann", " aNN  Leigh ", "Ann-Lee", "Zoë O’Neil")
+  with_four_members(() => {
+    write_file("empty", columns)
+    files = each("tows rates mon", "tows rates", "empty rates", "empty rates empty")
+    expect run_command("{files} --member '{name}'")
+      == CommandResult { exit_code: 2, stderr: "towcover: no callouts for member \"{name}\"\n" }
+  })
+}
+
+test "a blank, missing or second name is a wrong argument, whatever the files" with scenarios {
+  (name, problem) = each(
+    ("''", "can't be blank"),
+    ("'  '", "can't be blank"),
+    ("'\t\u{a0}\u{200b}'", "can't be blank"),
+    ("", "needs a value"),
+    ("Ann --member Bob", "was given twice"),
+  )
+  with_tool(() => {
+    result = run_command("{each("tows", "missing")} rates --member {name}")
+    expect result.exit_code == 2 and result.stdout == "" and result.stderr.contains(problem)
+  })
+}
+
+test "anyone's bad record stops a member's run, and comes before an unknown name" with scenarios {
+  with_tool(() => {
+    write_file("tows", csv_of([ann_first, "C7,Bo Diaz,Gold,XYZ 789,brakes,2027-01-02T15:00:00Z,2"]))
+    stderr = "towcover: tows:3: plan \"Gold\" isn't in the rates file\n"
+      + "towcover: nothing was billed: mend 1 problem and run again\n"
+    expect run_command("tows rates --member '{each("Ann Lee", "Bo Diaz", "Ann Leigh")}'")
+      == CommandResult { exit_code: 1, stderr }
+  })
+}
