@@ -61,7 +61,7 @@ fn random_amount(most: Int, edit rng: random.Rng) -> Int {
 fn random_tow(number: Int, plans: [Plan], edit rng: random.Rng) -> Tow {
   Tow {
     id: "C{number}",
-    member: ["Ann", "Lee, Bo"][rng.below(2)],
+    member: ["Ann", "ANN", "Ann Lee", "Lee, Bo", "lee,  bo"][rng.below(5)],
     plan: plans[rng.below(plans.size)],
     vehicle: ["ABO12", "AB012"][rng.below(2)],
     fault: ["flat tire", "flat tires", "flattire"][rng.below(3)],
@@ -784,5 +784,30 @@ test "anyone's bad record stops a member's run, and comes before an unknown name
       + "towcover: nothing was billed: mend 1 problem and run again\n"
     expect run_command("tows rates --member '{each("Ann Lee", "Bo Diaz", "Ann Leigh")}'")
       == CommandResult { exit_code: 1, stderr }
+  })
+}
+
+test "for one member too, the whole output is a simple model's" (seed: u32) with scenarios {
+  with_tool(() => {
+    var rng = random.new(seed), billed = List<Tow>(), billed_names = ""
+    (prices, tows) = random_club(edit rng)
+    for day in 0..rng.below(4) {
+      for tow in write_export("day{day}", tows, edit rng) { billed.push_unique(tow) }
+      billed_names.add(" day{day}")
+    }
+
+    today = write_export("tows", tows, edit rng)
+    for name in ["Ann", "Ann Lee", "Lee, Bo", "Lee Bo"] {
+      typed = respell_name(name, edit rng)
+      expected = if not (today + billed).any(tow => model.is_shown(tow, name)) {
+        CommandResult { exit_code: 2, stderr: "towcover: no callouts for member \"{typed}\"\n" }
+      } else if billed_names.is_empty() {
+        CommandResult { stdout: model.output(today, prices, name) }
+      } else {
+        CommandResult { stdout: model.output_after(billed, today, prices, name) }
+      }
+
+      expect run_command("tows rates{billed_names} --member '{typed}'") == expected
+    }
   })
 }

@@ -79,9 +79,16 @@ fn statements(tows: [Tow], prices: Prices) -> List<Statement> {
   List.filled_by(tows.size, at => statement(in_order[at], in_order[..at], prices))
 }
 
+// With no name, everyone's tows are shown. The model's names are all ASCII.
+pub fn is_shown(tow: Tow, name: Str?) -> Bool {
+  wanted = name else return true
+  tow.member.lower_ascii().words().list() == wanted.lower_ascii().words().list()
+}
+
 // All that the program should print, when it's given no billed files.
-pub fn output(tows: [Tow], prices: Prices) -> Text {
-  statements(tows, prices).map(statement => statement.text).join("\n")
+pub fn output(tows: [Tow], prices: Prices, name: Str? = none) -> Text {
+  shown = statements(tows, prices).filter(statement => is_shown(statement.tow, name))
+  shown.map(statement => statement.text).join("\n")
 }
 
 fn dollars(cents: Int) -> Text {
@@ -102,11 +109,12 @@ fn correction(was: Statement, now: Statement) -> Text {
 }
 
 // All that it should print for `tows`, when the billed files have each of `billed` at least once.
-pub fn output_after(billed: [Tow], tows: [Tow], prices: Prices) -> Text {
+pub fn output_after(billed: [Tow], tows: [Tow], prices: Prices, name: Str? = none) -> Text {
   new = tows.filter(tow => not billed.has(tow))
   before = statements(billed, prices)
   var parts = List<Text>(), club = 0, members = 0
   for now in statements(new + billed, prices) {
+    if not is_shown(now.tow, name) { continue }
     if before.first_where(was => was.tow == now.tow) is some(was) {
       if (was.club, was.member) == (now.club, now.member) { continue }
       parts.push(correction(was, now))
@@ -119,9 +127,11 @@ pub fn output_after(billed: [Tow], tows: [Tow], prices: Prices) -> Text {
     }
   }
 
-  cost = new.sum(tow => prices.hookup_fee + charge(tow.miles, prices))
+  shown = new.filter(tow => is_shown(tow, name))
+  copies = tows.count(tow => is_shown(tow, name)) - shown.size
+  cost = shown.sum(tow => prices.hookup_fee + charge(tow.miles, prices))
   parts.push(
-    "Total: {new.size} new, {parts.size - new.size} corrected, {tows.size - new.size} already billed: "
+    "Total: {shown.size} new, {parts.size - shown.size} corrected, {copies} already billed: "
       + "club pays {dollars(club)}, members owe {dollars(members)}, of {dollars(cost)}\n"
   )
   parts.join("\n")

@@ -21,3 +21,7 @@ grep -q '^R0: club pays \$87.50, Ann owes \$9.00' out
 # Each callout is printed once, even when the output fills many buffers.
 sed 1d tows | cut -d, -f1 | LC_ALL=C sort > given
 grep ': club pays ' out | cut -d: -f1 | LC_ALL=C sort | cmp - given
+
+# One member's statements are the same ones, in the same order.
+"$PROGRAM" tows rates --member bob > just_bob
+awk 'BEGIN { RS = "" } /, Bob owes / { printf "%s%s\n", count++ ? "\n" : "", $0 }' out | cmp - just_bob

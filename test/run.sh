@@ -28,6 +28,10 @@ expect_exit 0 "$PROGRAM" tows rates
 expect_text out 'C1: club pays $78.50, Ann owes $0.00, of $78.50'
 expect_text out 'C2: club pays $74.00, Ann owes $45.00, of $119.00'
 
+expect_exit 2 "$PROGRAM" tows rates --member 'Ann Leigh'
+expect_text err 'no callouts for member "Ann Leigh"'
+test ! -s out
+
 if [ -w /dev/full ]; then
   expect_exit 3 sh -c '"$PROGRAM" tows rates > /dev/full'
   expect_text err 'the output is incomplete'
