@@ -9,7 +9,7 @@ import ./billing { Bill, Total }
 import ./callouts_file
 import ./input { BadFile }
 import ./ledger { BadFiles, Refusal }
-import ./members { Member }
+import ./members { UnknownMember }
 import ./pricing { Rates }
 import ./rates_file { Club }
 import ./report
@@ -130,13 +130,12 @@ fn run(options: Options) {
     fail Failure.refused(bad.refusals)
   }
 
+  already_billed = members.count_shown(take tows.copies, options.member)
+
   // Everyone's tows are ruled on first, since members who share a vehicle share its allowance.
-  var bill = billing.bill(tows.billed, take tows.new, club.rates), already_billed = tows.copies.size
-  if options.member is some(name) {
-    member = Member(name)
-    if not member.is_in(bill) { fail Failure.unknown_member(name) }
-    bill = member.part_of(bill)
-    already_billed = member.count_in(tows.copies)
+  whole_bill = billing.bill(tows.billed, take tows.new, club.rates)
+  bill = members.shown_part(whole_bill, options.member) catch UnknownMember(unknown) {
+    fail Failure.unknown_member(unknown.name)
   }
 
   var total: Total? = none
