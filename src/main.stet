@@ -82,6 +82,9 @@ fn run(options: Options) {
   // Nothing is billed unless all the files were accepted whole.
   claim before io.with_stdout(_) { rates_file.read_club returned _ and ledger.merge returned _ }
 
+  // A name that has no tow gets no output, so it can't pass for a member who owes nothing.
+  claim before io.with_stdout(_) { members.shown_part(_, options.member) returned _ }
+
   claim never uses Stdout except [io.with_stdout]
 
   // Each reader is given the whole of a file, so nothing is filtered out before it's checked.
@@ -102,7 +105,8 @@ fn run(options: Options) {
     }
   }
 
-  // What's printed is the bill for just the callouts that were read, at the club's rates.
+  // What's printed is the bill for just the callouts that were read, at the club's rates, and
+  // for just the member who was asked for. The total is of the entries that are printed.
   claim if succeeds {
     any callouts_file.read_callouts(_, used) returned accepted {
       rates_file.read_club returned used and any ledger.merge(file, _) returned merged {
@@ -110,11 +114,19 @@ fn run(options: Options) {
           billed == merged.billed
             and new == merged.new
             and rates == used.rates
-            and io.printed() == output(
-              made,
-              if options.billed.is_empty() { none } else { made.total(merged.copies.size) },
-              rates,
-            )
+            and any members.shown_part(whole, name) returned shown {
+              whole == made
+                and name == options.member
+                and io.printed() == output(
+                  shown,
+                  if options.billed.is_empty() {
+                    none
+                  } else {
+                    shown.total(merged.copies.count(tow => members.is_shown(tow, name)))
+                  },
+                  rates,
+                )
+            }
         }
       }
     }
