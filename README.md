@@ -80,6 +80,25 @@ statements and the corrections, so either may be negative. "Of" is the cost of t
 - **Give every billed file,** since even an old tow can decide where a later incident begins. A year
   of daily files takes seconds at most.
 
+## One member's bills
+    tmp/towcover today.csv rates.txt billed/*.csv --member "Ann Lee"
+
+This prints only that member's statements and corrections. The option may come before or after the
+files, and needs no billed files. Everyone's tows are still checked and ruled on, so each bill is the
+one that the whole run prints, and its reason may name another member's tow of the same vehicle.
+
+The whole name has to match, as plans do: case and extra spaces don't count, but "Ann Lee" isn't "Ann
+Leeson". The program can't tell two people with one name apart, so **both are shown.**
+
+A run with billed files ends with that member's own total, where "already billed" counts their rows
+in the callouts file that are copies. If they have nothing new or corrected, it's the only line.
+
+If no file has a tow for the name, the run says `no callouts for member "Ann Leigh"` on standard
+error, prints nothing else and exits with 2. A blank name exits with 2 as well.
+
+**This doesn't bill the other members,** so run `today.csv` without `--member` before you add it to
+the billed files.
+
 ## The same vehicle and fault
 Case doesn't count. A vehicle ignores spaces, dashes and full stops, so `abc-123` and `A.B.C.123` are
 `ABC 123`. In a fault, each dash, full stop and comma counts as a space, and extra spaces are dropped,
@@ -99,8 +118,8 @@ If any file has a bad record, nothing is billed, since skipping a first tow woul
 allowance. The bad records are listed on standard error, by file and line.
 
 The exit code is 0 if everything was billed, 1 for bad records or a total that's too large to count,
-2 for wrong arguments or a file that can't be read, and 3 if the output couldn't be written. A closed
-pipe, as with `| head`, gives 141.
+2 for wrong arguments, a member with no callouts or a file that can't be read, and 3 if the output
+couldn't be written. A closed pipe, as with `| head`, gives 141.
 
 ## What's proved, and what's only tested
 The proofs cover runs that finish. They don't rule out a crash, such as running out of memory.
@@ -115,10 +134,10 @@ That doesn't say which files are accepted. It's only tested that good files are,
 record is found and reported on its line, and that every kind of line break in a cell is refused.
 Reading the rates file, including the longest tow and its default, is only tested.
 
-**Matching.** The proofs take ids, vehicles, faults, plans and headings in the form that's compared.
-Finding that form is only tested: drawn spellings of one plate or fault match, and those of
-different ones don't. Plates are also tried with every space, dash and invisible character in
-Unicode, and both plates and faults with every punctuation mark and symbol.
+**Matching.** The proofs take ids, members, vehicles, faults, plans and headings in the form that's
+compared. Finding that form is only tested: drawn spellings of one name, plate or fault match, and
+those of different ones don't. Plates are also tried with every space, dash and invisible character
+in Unicode, and both plates and faults with every punctuation mark and symbol.
 
 **Ruling.** It's proved, for any callouts and rates, that:
 - Each callout gets exactly one ruling, and allowances are spent in time order. Ids break a tie.
@@ -148,10 +167,21 @@ That no amount is negative is checked on every run.
 Two of those are proved for one run's tows, and only tested from files to output: that a whole series
 of runs adds up, and that shuffling the files or their rows changes no byte.
 
+**One member.** It's proved that with `--member`:
+- No other member's statement or correction is printed, and none of this member's is left out. They
+  have the whole run's amounts, reasons and order.
+- The total's counts and sums are those of just the statements and corrections that are printed, and
+  "already billed" counts just that member's copies.
+- A name is refused as unknown just when none of the run's tows is theirs, and then nothing is
+  printed on standard output.
+
+Reading the option, and refusing a blank name, are only tested.
+
 **Printing.** It's proved that:
 - Nothing is billed unless all the files were accepted.
-- A run that bills prints those statements and corrections in time order, and then the total if it
-  has billed files. It prints nothing else on standard output but the blank lines between them.
+- A run that bills prints those statements and corrections, or one member's, in time order, and then
+  the total if it has billed files. It prints nothing else on standard output but the blank lines
+  between them.
 - When it's asked to bill, it exits with 0 only if all of that was printed.
 - A statement's first line has its own callout's id, member, two shares and cost. A correction's
   first two have its id, member, old and new shares, and how much more or less each share is.
@@ -161,9 +191,9 @@ of runs adds up, and that shuffling the files or their rows changes no byte.
 
 The other lines, which give the tow, the allowance, the miles that each side pays for and the total,
 are only tested. So are the way that times are written, that no name adds a line to a statement,
-the error messages and which code each failure exits with. Two tests compare the command's whole
-output with a plain model's, with and without billed files, on drawn rates, tows, spellings and time
-zones.
+the error messages and which code each failure exits with. Three tests compare the command's whole
+output with a plain model's, with and without billed files and `--member`, on drawn rates, tows,
+spellings and time zones.
 
 A million callouts took about 3 seconds and 800 MB. A day's run took 0.3 seconds after a year of
 daily files with 73,000 tows, and 4 seconds and 1 GB after a million billed tows.
