@@ -172,8 +172,8 @@ of runs adds up, and that shuffling the files or their rows changes no byte.
   have the whole run's amounts, reasons and order.
 - The total's counts and sums are those of just the statements and corrections that are printed, and
   "already billed" counts just that member's copies.
-- A name is refused as unknown just when none of the run's tows is theirs, and then nothing is
-  printed on standard output.
+- The name is found just when one of the run's tows is theirs, and nothing is printed on standard
+  output unless it's found.
 
 Reading the option, and refusing a blank name, are only tested.
 
