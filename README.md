@@ -123,6 +123,15 @@ couldn't be written. A closed pipe, as with `| head`, gives 141.
 
 ## What's proved, and what's only tested
 The proofs cover runs that finish. They don't rule out a crash, such as running out of memory.
+Three jobs that the rules below rely on are only tested:
+- **Reading the command line and the rates file,** including the longest tow and its default, and
+  refusing a blank name.
+- **Deciding when two spellings are the same** id, member, vehicle, fault, plan or heading. The
+  tests use random spellings. Plates are also tried with every space, dash and invisible character
+  in Unicode, and both plates and faults with every punctuation mark and symbol.
+- **Laying out the output.** Which statements and corrections a run should print is proved, and so
+  are the total's figures. That each then appears once, in order and with only blank lines between,
+  is only tested. So is the line that shows the total.
 
 **Reading.** It's proved that if a callouts file or a billed file is accepted:
 - Each line below the header, unless its cells are blank, becomes exactly one callout. Its values
@@ -132,12 +141,6 @@ The proofs cover runs that finish. They don't rule out a crash, such as running 
 
 That doesn't say which files are accepted. It's only tested that good files are, that each bad
 record is found and reported on its line, and that every kind of line break in a cell is refused.
-Reading the rates file, including the longest tow and its default, is only tested.
-
-**Matching.** The proofs take ids, members, vehicles, faults, plans and headings in the form that's
-compared. Finding that form is only tested: drawn spellings of one name, plate or fault match, and
-those of different ones don't. Plates are also tried with every space, dash and invisible character
-in Unicode, and both plates and faults with every punctuation mark and symbol.
 
 **Ruling.** It's proved, for any callouts and rates, that:
 - Each callout gets exactly one ruling, and allowances are spent in time order. Ids break a tie.
@@ -155,45 +158,40 @@ That no amount is negative is checked on every run.
   share an id are copies.
 - Every tow in a billed file is ruled on once, however many copies it has.
 - Each new callout gets one statement, and no billed tow gets another. A billed tow gets one
-  correction if its shares have changed, and otherwise nothing.
+  correction if the new tows change its shares, and otherwise nothing.
 - Sending a billed file again charges nobody.
-- If the earlier runs charged each tow what one run over the billed tows would, then with this run's
-  statement or correction it's been charged what one run over all the tows would. That takes the
-  same rates, and every earlier file.
+- If the earlier bills were right, then after this run each tow has been charged just what one run
+  over all the tows would charge it.
 - What a correction adds to one share, it takes from the other.
 - The order of the billed tows and of the new ones changes no statement or correction.
 - The total's counts and sums are exact, and it's refused just when a sum is too large to count.
 
-Two of those are proved for one run's tows, and only tested from files to output: that a whole series
-of runs adds up, and that shuffling the files or their rows changes no byte.
+A correction's old shares are worked out again from the files and rates that this run is given. So
+they're what was really charged **only if the rates are the same and every billed file is given.**
+It's only tested that a whole series of runs adds up, and that shuffling the files or their rows
+changes no byte of the output.
 
 **One member.** It's proved that with `--member`:
-- No other member's statement or correction is printed, and none of this member's is left out. They
+- All of that member's statements and corrections are chosen for printing, and nobody else's. They
   have the whole run's amounts, reasons and order.
-- The total's counts and sums are those of just the statements and corrections that are printed, and
-  "already billed" counts just that member's copies.
+- The total adds up just those, and "already billed" counts just that member's copies.
 - The name is found just when one of the run's tows is theirs, and nothing is printed on standard
   output unless it's found.
 
-Reading the option, and refusing a blank name, are only tested.
-
 **Printing.** It's proved that:
 - Nothing is billed unless all the files were accepted.
-- A run that bills prints those statements and corrections, or one member's, in time order, and then
-  the total if it has billed files. It prints nothing else on standard output but the blank lines
-  between them.
-- When it's asked to bill, it exits with 0 only if all of that was printed.
+- A run that bills exits with 0 only if all of its output was written.
 - A statement's first line has its own callout's id, member, two shares and cost. A correction's
   first two have its id, member, old and new shares, and how much more or less each share is.
 - The line that gives the incident is true. "Repeat of" names the first tow of its incident. "No
   earlier tow" means that no file has one of that vehicle for that fault. "Over 48 hours since" names
   the tow that opened the last such incident, which was over 48 hours before.
 
-The other lines, which give the tow, the allowance, the miles that each side pays for and the total,
-are only tested. So are the way that times are written, that no name adds a line to a statement,
-the error messages and which code each failure exits with. Three tests compare the command's whole
-output with a plain model's, with and without billed files and `--member`, on drawn rates, tows,
-spellings and time zones.
+The other lines, which give the tow, the allowance and the miles that each side pays for, are only
+tested. So are the way that times are written, that no name adds a line to a statement, the error
+messages and which code each failure exits with. Three tests compare the command's whole output with
+that of a separate, simple version, with and without billed files and `--member`, on random rates,
+tows, spellings and time zones.
 
 A million callouts took about 3 seconds and 800 MB. A day's run took 0.3 seconds after a year of
 daily files with 73,000 tows, and 4 seconds and 1 GB after a million billed tows.
