@@ -54,3 +54,55 @@ The claims on the output share `spaced`, `spaced_entry` and `ending` with the co
 claims. In a scratch copy that dropped each run's second entry, and printed the club's sum as the
 members', the claims of `print_bill` and `run` were still proved. README.md now says that choosing
 the entries is proved, and that laying them out is only tested.
+
+## 2027-01-06, at 326bfdf
+**No bug found.** This review looked where the one above didn't.
+
+### What was tried
+All of it was run through the built program.
+- 4,000 runs against a new model, comparing every byte of the output, and so the reason lines too.
+  They had random rates, columns, quoting and offsets, ids that look like output, and dates from the
+  year 1 to 9999, with and without billed files and `--member`. All agreed.
+- Other programs' exports: a byte order mark before a quote, UTF-16, Windows-1252, semicolons,
+  `sep=,`, CR CR LF, Ctrl-Z and NUL padding. Each was billed rightly or refused.
+- 16,722 pairs of spellings from Unicode 14's case, accent and full-width tables, as plates and as
+  faults. All matched but the documented `ı`, the obsolete `ŉ` and nine full-width signs such as `￥`.
+- Input, output and error pipes that stall for 70 seconds, a terminal, signals, closed streams,
+  limits on file size and open files, and odd file names. No cut-short output exited with 0.
+- 300,000 tows with long or Cyrillic names, a plan each, or in one chain that a late tow regroups,
+  and 365 cumulative exports with two million rows. Each took under 4 seconds.
+- A clerk's slips from one day to the next, which gave most of the gaps below.
+
+### More gaps for the owner to decide
+Like gaps 1 to 8, these follow from README.md or NOTES.md, and each exits with 0 and no warning. The
+worst are first. The rates are example/rates.txt, and the plan is Basic unless another is named.
+
+9. **A file that's put among the billed files too early is never billed.** Ann rings, so the clerk
+   runs `today.csv` with `--member "Ann Lee"`, and then files it. Bob's 40 miles in that file are
+   never charged, and no later run mentions them. README.md warns of this, but nothing detects it.
+10. **Two runs that miss each other's file are never put right, and can refund what was never paid.**
+    Two clerks bill A (3 January, 09:00) and its repeat B (4 January, 12:00) at the same time. Each is
+    5 miles, and Ann owes $0.00 for each. A later run with both files makes no correction. After a
+    late tow (2 January, 09:00), B's correction says "Was: club $65.00, member $22.50" and "Ann Lee
+    owes $22.50 less". Unlike gap 1, this needs no change of rates.
+11. **A wrong bill can't be put right.** If 12.5 miles is typed as `125`, Ann is billed $540.00 and
+    not $33.75. The mended row is refused as new, and mending it in the billed file prints no
+    correction, so her $506.25 has to be refunded by hand.
+12. **A placeholder is taken for a fault.** Two 5-mile tows of Ann's car, 27 hours apart and for
+    different faults, are both entered as `unknown` or `other`. She owes $22.50 for the second.
+13. **Two real plates can be one vehicle.** `B-AB 123` and `BA-B 123` match, as would one number in
+    two states. With the same fault three hours apart, Bob owes $360.00, as in gap 2.
+14. **Lowering a plan takes back miles from an open incident.** Ann is towed 80 miles on Plus, which
+    leaves her 20. Plus goes down to 50 overnight, and she owes $90.00 for her 20-mile repeat.
+15. **A canceled callout counts as a tow.** A `status` column is ignored, so its row is billed and
+    uses up the allowance. Even at 0 miles it starts the 48 hours: on Plus, tows of 60 and 90 miles,
+    47 and 49 hours after it, are then two incidents, and the club pays $225.00 more for the second.
+16. **A tie can go to the later id.** Bob's `C9` (Plus, 80 miles) and Ann's `C10` (5 miles) have the
+    same vehicle, fault and instant. `C10` sets the allowance, so Bob owes $360.00.
+
+### Two refusals that NOTES.md doesn't make plain
+Each exits with 1, names the line and bills nobody, which an owner could fairly want.
+- "Spaces around a cell are dropped" doesn't hold outside quotes, so `A, "Lee, Ann",Basic,…` is
+  refused.
+- Names match whatever their "invisible characters", but a pasted direction mark, such as U+200E
+  after a plate, is refused as a control character. The message doesn't say which character it is.
