@@ -811,3 +811,36 @@ test "for one member too, the whole output is a simple model's" (seed: u32) with
     }
   })
 }
+
+fn refused(problems: [Text]) -> CommandResult {
+  ending = "nothing was billed: mend {problems.size.with_noun("problem", "problems")} and run again"
+  lines = problems + [ending]
+  CommandResult { exit_code: 1, stderr: lines.map(line => "towcover: {line}\n").join("") }
+}
+
+fn same_tow(place: Str, id: Str, other_id: Str, other_place: Str) -> Text {
+  "{place}: id \"{id}\" is the same tow as \"{other_id}\" at {other_place}: only the id differs"
+}
+
+test "a billed tow isn't billed again under another id" with scenarios {
+  with_tool(() => {
+    write_file("tows", csv_of([
+      "7,Ann Lee,Basic,ABC 123,battery,2027-01-02T14:00:00Z,5",
+      "8,Bo Diaz,Plus,XYZ 789,brakes,2027-01-03T08:00:00Z,20",
+    ]))
+    write_file("billed", csv_of(["007,Ann Lee,Basic,ABC 123,battery,2027-01-02T14:00:00Z,5"]))
+    expect run_command("tows rates billed{each("", " --member 'Bo Diaz'")}")
+      == refused([same_tow("tows:2", "7", "007", "billed:2")])
+  })
+}
+
+test "of two new rows for one tow, the later line is the bad one" with scenarios {
+  with_tool(() => {
+    write_file("tows", csv_of([
+      "C1,Ann Lee,Basic,ABC 123,battery,2027-01-02T14:00:00Z,5",
+      "C2,Bo Diaz,Plus,XYZ 789,brakes,2027-01-03T08:00:00Z,20",
+      "c1,Ann Lee,BASIC,abc-123,Battery.,2027-01-02T09:00:00-05:00,5.00",
+    ]))
+    expect run_command("tows rates") == refused([same_tow("tows:4", "c1", "C1", "tows:2")])
+  })
+}
