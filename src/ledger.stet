@@ -38,6 +38,9 @@ spec fn agrees_with(callout: Callout, billed_files: [File]) -> Bool {
   }
 }
 
+// Whether the two would be copies if they had the same id.
+spec fn is_same_tow(a: Callout, b: Callout) -> Bool { Callout { ..a, id: b.id } == b }
+
 spec fn is_good(file: File, billed_files: [File]) -> Bool {
   file.contents.problems.is_empty()
     and every record in file.contents.records { agrees_with(record.callout, billed_files) }
@@ -137,6 +140,19 @@ pub fn merge(take callouts: File, billed_files: [File]) -> Tows {
   claim if succeeds {
     every tow in result.new {
       every other in result.billed { id_key(other.id) != id_key(tow.id) }
+    }
+  }
+
+  // Nor is any tow billed again under another id.
+  claim if succeeds {
+    every tow in result.new {
+      every other in result.billed { not is_same_tow(tow, other) }
+    }
+  }
+
+  claim if succeeds {
+    every tow in result.new {
+      every other in result.new { tow.id == other.id or not is_same_tow(tow, other) }
     }
   }
 
