@@ -30,6 +30,8 @@ These hold across the callouts file and all the billed files.
     is left out. Each is the one that the whole run would print.
 14. The total adds up exactly the statements and corrections that are printed above it.
 15. A name that has no tow in any file is refused, so it never looks like a member who owes nothing.
+16. No new callout is billed if only its id sets it apart from another tow.
+17. A billed file that an earlier version accepted is still accepted.
 
 ## Other rules
 - Each callout has its own `id`, and names the `plan` that its member held at the time.
@@ -43,7 +45,9 @@ These hold across the callouts file and all the billed files.
 - Names that only look alike don't match, such as a Latin and a Cyrillic `A`, or `.` and `。`. Case
   follows Unicode's default rules, by which the Turkish faults "ARIZA" and "arıza" differ.
 - Tows at the same instant are taken in the order of their ids, compared as text, so `C10` comes
-  before `C9`. Two records that differ only in id are billed as two tows.
+  before `C9`.
+- A "same tow" message names that tow's first row in the billed files, in the order of the command
+  line, or else its first row in the callouts file.
 - Two ids are the same if they'd match as plans, except that their case counts. That holds across
   files too, so ids that match but aren't the same letter for letter make a bad record.
 - Each row is compared with the first billed row that has its id, in the order of the command line.

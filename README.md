@@ -57,6 +57,12 @@ billed files yourself once it's billed.
 letter, and the same plan, vehicle, fault, instant and miles, however those are written. Copies are
 one tow. Any other row with a billed id is a bad record.
 
+**The same tow under another id.** A new callout is a bad record if it would be a copy of another row
+but for its id, as when a spreadsheet saves `007` as `7`. The other row may be in a billed file or in
+the callouts file, and of two new rows the later is the bad one. **Rows that differ in anything else
+are still two tows,** even by a second or by one letter's case in the member. Billed files that already
+have such rows are accepted, and so are copies of those rows.
+
 **Corrections.** A tow that's reported late can use up an allowance, set another plan or move the 48
 hours. Each billed tow whose shares change gets a correction, in time order among the statements. It
 has these two lines, and then the last four of its statement as it now stands:
@@ -154,8 +160,8 @@ record is found and reported on its line, and that every kind of line break in a
 That no amount is negative is checked on every run.
 
 **Billed files.** It's proved, for the callouts that were read, that:
-- The files are accepted together just when none has a bad record of its own, and all the rows that
-  share an id are copies.
+- The files are accepted together just when none has a bad record of its own, all the rows that
+  share an id are copies, and no new callout differs from another row only in its id.
 - Every tow in a billed file is ruled on once, however many copies it has.
 - Each new callout gets one statement, and no billed tow gets another. A billed tow gets one
   correction if the new tows change its shares, and otherwise nothing.

@@ -1,7 +1,8 @@
 // Puts a run's files together, and tells the tows that are already billed from the new ones.
 import ./callouts_file { Contents, Record, id_key }
-import ./incidents { Callout }
+import ./incidents { Breakdown, Callout, Plan }
 import ./input { Problem }
+import ./pricing { Miles }
 
 pub data File { name: Text, contents: Contents }
 
@@ -14,8 +15,23 @@ pub data Refusal { file: Text, problems: List<Problem> }
 // A run is refused whole, with every file that has a problem.
 pub data BadFiles { refusals: List<Refusal> }
 
-// The first record that has an id, among all the billed files.
+// The first record that has an id, or the first that has a tow's details.
 data Original { file: Str, record: read Record }
+
+fn Original.place(self) -> Text { "{@file}:{@record.line}" }
+
+// All of a callout but its id.
+data Details { time: Moment, member: Str, plan: read Plan, breakdown: read Breakdown, miles: Miles }
+
+fn details_of(tow: Callout) -> Details {
+  Details {
+    time: tow.time,
+    member: tow.member,
+    plan: tow.plan,
+    breakdown: tow.breakdown,
+    miles: tow.miles,
+  }
+}
 
 pub spec fn callouts_in(file: File) -> [Callout] {
   file.contents.records.map(record => record.callout)
@@ -46,17 +62,31 @@ spec fn is_good(file: File, billed_files: [File]) -> Bool {
     and every record in file.contents.records { agrees_with(record.callout, billed_files) }
 }
 
+// Whether no billed row, and no row of this file with another id, is the same tow.
+spec fn is_own_tow(tow: Callout, callouts: File, billed_files: [File]) -> Bool {
+  (every file in billed_files {
+    every record in file.contents.records { not is_same_tow(tow, record.callout) }
+  })
+    and every record in callouts.contents.records {
+      record.callout.id == tow.id or not is_same_tow(tow, record.callout)
+    }
+}
+
+spec fn has_every_id(originals: Map<Text, Original>, billed_files: [File]) -> Bool {
+  every file in billed_files {
+    every record in file.contents.records {
+      id_key(record.callout.id) returns _ and originals.has(id_key(record.callout.id))
+    }
+  }
+}
+
 fn originals_by_key(billed_files: [File]) -> Map<Text, Original> {
   claim every key, original in result {
     id_key(original.record.callout.id) returns _ and id_key(original.record.callout.id) == key
   }
 
   claim every _, original in result { is_billed(original.record.callout, billed_files) }
-  claim every file in billed_files {
-    every record in file.contents.records {
-      id_key(record.callout.id) returns _ and result.has(id_key(record.callout.id))
-    }
-  }
+  claim has_every_id(result, billed_files)
 
   var originals = Map<Text, Original>()
   for file in billed_files {
@@ -79,10 +109,9 @@ fn original_of(callout: Callout, originals: Map<Text, Original>) -> Original? {
 fn conflict(record: Record, originals: Map<Text, Original>) -> Problem? {
   original = try original_of(record.callout, originals)
   if original.record.callout == record.callout { return none }
-  place = "{original.file}:{original.record.line}"
   Problem {
     line: record.line,
-    message: "id \"{record.callout.id}\" is already billed at {place}, and this row isn't a copy of that one",
+    message: "id \"{record.callout.id}\" is already billed at {original.place()}, and this row isn't a copy of that one",
   }
 }
 
@@ -91,13 +120,78 @@ spec fn is_copy_or_new(callout: Callout, originals: Map<Text, Original>) -> Bool
     and if original_of(callout, originals) is some(original) { original.record.callout == callout }
 }
 
-fn refusal(file: File, originals: Map<Text, Original>) -> Refusal? {
+// Finds the first row with the details of each of the callouts, counting the billed files first.
+// It goes backwards, so that an earlier row replaces a later one, and other billed tows take no
+// room.
+fn originals_by_details(callouts: File, billed_files: [File]) -> Map<Details, Original> {
+  claim every record in callouts.contents.records { result.has(details_of(record.callout)) }
+  claim every details, first in result { details_of(first.record.callout) == details }
+  claim every _, first in result {
+    is_billed(first.record.callout, billed_files) or callouts.contents.records.has(first.record)
+  }
+
+  claim every file in billed_files {
+    every record in file.contents.records {
+      if result.get(details_of(record.callout)) is some(first) {
+        is_billed(first.record.callout, billed_files)
+      }
+    }
+  }
+
+  var firsts = Map<Details, Original>()
+  for record in reverse callouts.contents.records {
+    firsts[details_of(record.callout)] = Original { file: callouts.name, record }
+  }
+
+  for file in reverse billed_files {
+    for record in reverse file.contents.records {
+      details = details_of(record.callout)
+      if firsts.has(details) { firsts[details] = Original { file: file.name, record } }
+    }
+  }
+
+  firsts
+}
+
+fn renumbering(record: Record, first: Original) -> Problem? {
+  (id, first_id) = (record.callout.id[..], first.record.callout.id[..])
+  if id == first_id { return none }
+  Problem {
+    line: record.line,
+    message: "id \"{id}\" is the same tow as \"{first_id}\" at {first.place()}: only the id differs",
+  }
+}
+
+// A billed callout can't be amended, so these rules spare the billed files and their copies.
+fn new_callout_problems(
+  callouts: File,
+  billed_files: [File],
+  originals: Map<Text, Original>,
+) -> List<Problem> {
+  proved require every _, original in originals { is_billed(original.record.callout, billed_files) }
+  proved require has_every_id(originals, billed_files)
+  spec records = callouts.contents.records
+  claim if records.all(record => is_copy_or_new(record.callout, originals)) {
+    result.is_empty() == every record in records {
+      is_billed(record.callout, billed_files) or is_own_tow(record.callout, callouts, billed_files)
+    }
+  }
+
+  firsts = originals_by_details(callouts, billed_files)
+  callouts.contents.records.filter_map(record => {
+    problem = try renumbering(record, firsts[details_of(record.callout)])
+    if original_of(record.callout, originals) is none { problem } else { none }
+  })
+}
+
+fn refusal(file: File, originals: Map<Text, Original>, others: [Problem]) -> Refusal? {
   claim (result is none)
     == (file.contents.problems.is_empty()
+      and others.is_empty()
       and file.contents.records.all(record => is_copy_or_new(record.callout, originals)))
 
   conflicts = file.contents.records.filter_map(record => conflict(record, originals))
-  problems = file.contents.problems + conflicts
+  problems = file.contents.problems + conflicts + others
   if problems.is_empty() { return none }
   Refusal { file: file.name, problems: problems.sorted_by(problem => problem.line else 0) }
 }
@@ -107,7 +201,10 @@ pub fn merge(take callouts: File, billed_files: [File]) -> Tows {
   spec rows = callouts_in(old callouts)
   claim succeeds
     == (is_good(old callouts, billed_files)
-      and every file in billed_files { is_good(file, billed_files) })
+      and every file in billed_files { is_good(file, billed_files) }
+      and every tow in rows {
+        is_billed(tow, billed_files) or is_own_tow(tow, old callouts, billed_files)
+      })
 
   // The billed tows are those of the billed files, and the new ones are all the other rows.
   claim if succeeds {
@@ -161,8 +258,9 @@ pub fn merge(take callouts: File, billed_files: [File]) -> Tows {
   }
 
   originals = originals_by_key(billed_files)
-  var refusals = billed_files.filter_map(file => refusal(file, originals))
-  if refusal(callouts, originals) is some(first) { refusals.insert(0, first) }
+  var refusals = billed_files.filter_map(file => refusal(file, originals, []))
+  new_problems = new_callout_problems(callouts, billed_files, originals)
+  if refusal(callouts, originals, new_problems) is some(first) { refusals.insert(0, first) }
   if not refusals.is_empty() { fail BadFiles { refusals } }
 
   billed = originals.map((_, original) => original.record.callout)

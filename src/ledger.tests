@@ -10,8 +10,14 @@ fn file_of(name: Str, rows: [Text]) -> File {
   File { name, contents: read_callouts("{columns}\n{rows.join("\n")}", read_club(rates)) }
 }
 
+// Its rows differ only in id.
 fn file_with(name: Str, ids: Str) -> File {
   file_of(name, ids.words().map(id => "{id},{tow_cells}"))
+}
+
+// Each id has a member of its own.
+fn file_of_tows(name: Str, ids: Str) -> File {
+  file_of(name, ids.words().map(id => "{id},{id} {tow_cells}"))
 }
 
 fn ids(callouts: [Callout]) -> Text { callouts.map(callout => callout.id).join(" ") }
@@ -31,11 +37,12 @@ fn already_billed(id: Str, place: Str) -> Text {
 }
 
 test "with no billed files, every callout is new" {
-  expect outcome(file_with("today", "a b"), []) == ["billed: ", "new: a b", "copies: "]
+  expect outcome(file_of_tows("today", "a b"), []) == ["billed: ", "new: a b", "copies: "]
 }
 
 test "copies are one tow, and only those in the callouts file are counted" {
-  expect outcome(file_with("today", "d b e"), [file_with("sat", "a b"), file_with("sun", "b a c")])
+  billed_files = [file_of_tows("sat", "a b"), file_of_tows("sun", "b a c")]
+  expect outcome(file_of_tows("today", "d b e"), billed_files)
     == ["billed: a b c", "new: d e", "copies: b"]
 }
 
@@ -45,8 +52,8 @@ test "a copy may write its plan, vehicle, fault, time and miles in another way" 
     == ["billed: C1", "new: ", "copies: C1"]
 }
 
-test "an id in another case is another tow" {
-  expect outcome(file_with("today", "c1"), [file_with("sat", "C1")])
+test "an id in another case is another id" {
+  expect outcome(file_of_tows("today", "c1"), [file_of_tows("sat", "C1")])
     == ["billed: C1", "new: c1", "copies: "]
 }
 
@@ -89,4 +96,37 @@ test "every file's problems are listed by line, and a bad record hides no confli
     "sun:2: {already_billed("a", "sat:3")}",
     "sun:4: expected 7 cells, but found 1",
   ]
+}
+
+fn same_tow(id: Str, other_id: Str, place: Str) -> Text {
+  "id \"{id}\" is the same tow as \"{other_id}\" at {place}: only the id differs"
+}
+
+test "each renumbered row names the tow's first row, and a billed one comes before any new one" {
+  expect outcome(file_with("today", "c b a"), [])
+    == ["today:3: {same_tow("b", "c", "today:2")}", "today:4: {same_tow("a", "c", "today:2")}"]
+  expect outcome(file_with("today", "c1 C1"), [file_with("sat", "C2 C1"), file_with("sun", "C0")])
+    == ["today:2: {same_tow("c1", "C2", "sat:2")}"]
+}
+
+test "a row with a new id is a new tow if anything else differs, however little" {
+  (was, now) = each(
+    ("Ann Lee", "ann lee"),
+    ("Ann Lee", "Ann Lee."),
+    ("Basic", "Twin"),
+    ("123", "124"),
+    ("tire", "tires"),
+    (":00Z", ":00.000001Z"),
+    ("Z,3", "Z,3.01"),
+  )
+  row = "b,{tow_cells}".replace(was, now)
+  expect outcome(file_of("today", [row]), [file_with("sat", "a")])
+    == ["billed: a", "new: b", "copies: "]
+  expect outcome(file_of("today", ["a,{tow_cells}", row]), [])
+    == ["billed: ", "new: a b", "copies: "]
+}
+
+test "billed rows that differ only in id are still accepted, and so are their copies" {
+  expect outcome(file_with("today", "c b a"), [file_with("sat", "a b"), file_with("sun", "c")])
+    == ["billed: a b c", "new: ", "copies: c b a"]
 }

@@ -70,6 +70,17 @@ fn random_tow(number: Int, plans: [Plan], edit rng: random.Rng) -> Tow {
   }
 }
 
+// Leaves out any that differs from another only in id, since that would stop the run.
+fn random_tows(count: Int, plans: [Plan], edit rng: random.Rng) -> List<Tow> {
+  var tows = List<Tow>()
+  for number in 0..count {
+    tow = random_tow(number, plans, edit rng)
+    if model.find_same_tow(tow, tows) is none { tows.push(tow) }
+  }
+
+  tows
+}
+
 // Spells the names in any way, and gives the time in any zone.
 fn row_of(tow: Tow, edit rng: random.Rng) -> Text {
   (offset, minutes) = [("Z", 0), ("-05:00", -300), ("+05:30", 330)][rng.below(3)]
@@ -91,7 +102,7 @@ test "the whole output is a simple model's, for any tows and rates" (seed: u32) 
   var rng = random.new(seed)
   prices = Prices { hookup_fee: random_amount(90, edit rng), per_mile: random_amount(9, edit rng) }
   plans = ["Basic", "Plus RV"].map(name => Plan { name, allowance: random_amount(15, edit rng) })
-  tows = List.filled_by(rng.below(30), number => random_tow(number, plans, edit rng))
+  tows = random_tows(rng.below(30), plans, edit rng)
   var lines = tows.map(tow => row_of(tow, edit rng)), settings = settings_of(prices, plans)
 
   // The limit is often just enough for the longest tow, and so is less than its incident's total.
@@ -524,7 +535,7 @@ fn random_club(edit rng: random.Rng) -> (Prices, List<Tow>) {
   prices = Prices { hookup_fee: random_amount(90, edit rng), per_mile: random_amount(9, edit rng) }
   plans = ["Basic", "Plus RV"].map(name => Plan { name, allowance: random_amount(15, edit rng) })
   write_file("rates", settings_of(prices, plans).join("\n"))
-  (prices, List.filled_by(rng.below(40), number => random_tow(number, plans, edit rng)))
+  (prices, random_tows(rng.below(40), plans, edit rng))
 }
 
 // Writes about a third of the tows, whatever their times, so that files overlap and tows come late.
@@ -842,5 +853,30 @@ test "of two new rows for one tow, the later line is the bad one" with scenarios
       "c1,Ann Lee,BASIC,abc-123,Battery.,2027-01-02T09:00:00-05:00,5.00",
     ]))
     expect run_command("tows rates") == refused([same_tow("tows:4", "c1", "C1", "tows:2")])
+  })
+}
+
+test "a run is refused for just the new rows that the model finds bad" (seed: u32) with scenarios {
+  with_tool(() => {
+    var rng = random.new(seed), problems = List<Text>()
+    (prices, drawn) = random_club(edit rng)
+    renumbered = drawn.filter(_ => rng.below(4) == 0).map(tow => Tow { ..tow, id: "0{tow.id}" })
+    tows = drawn + renumbered
+    billed = write_export("billed", tows, edit rng)
+    today = write_export("tows", tows, edit rng)
+    for at, tow in today {
+      if billed.has(tow) { continue }
+      earlier = billed + today[..at]
+      if model.find_same_tow(tow, earlier) is some(n) {
+        place = if n < billed.size { "billed:{n + 2}" } else { "tows:{n - billed.size + 2}" }
+        problems.push(same_tow("tows:{at + 2}", tow.id, earlier[n].id, place))
+      }
+    }
+
+    accepted = CommandResult { stdout: model.output_after(billed, today, prices) }
+    expect run_command("tows rates billed")
+      == if problems.is_empty() { accepted } else { refused(problems) }
+    expect run_command("billed rates billed")
+      == CommandResult { stdout: model.output_after(billed, billed, prices) }
   })
 }

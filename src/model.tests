@@ -79,6 +79,11 @@ fn statements(tows: [Tow], prices: Prices) -> List<Statement> {
   List.filled_by(tows.size, at => statement(in_order[at], in_order[..at], prices))
 }
 
+// The first of `earlier` that differs from this tow in nothing but its id.
+pub fn find_same_tow(tow: Tow, earlier: [Tow]) -> Int? {
+  earlier.find_where(other => Tow { ..other, id: tow.id } == tow)
+}
+
 // With no name, everyone's tows are shown. The model's names are all ASCII.
 pub fn is_shown(tow: Tow, name: Str?) -> Bool {
   wanted = name else return true
