@@ -880,3 +880,28 @@ test "a run is refused for just the new rows that the model finds bad" (seed: u3
       == CommandResult { stdout: model.output_after(billed, billed, prices) }
   })
 }
+
+fn placeholder(place: Str, vehicle: Str) -> Text {
+  "{place}: vehicle \"{vehicle}\" is a placeholder: give the plate or the VIN"
+}
+
+test "a placeholder doesn't join two strangers' tows" with scenarios {
+  with_tool(() => {
+    write_file("tows", csv_of([
+      "C1,Ann Lee,Basic,N/A,battery,2027-01-02T09:00:00Z,5",
+      "C2,Bob Diaz,Plus,N/A,battery,2027-01-02T12:00:00Z,80",
+    ]))
+    expect run_command("tows rates")
+      == refused([placeholder("tows:2", "N/A"), placeholder("tows:3", "N/A")])
+  })
+}
+
+test "a placeholder is a whole vehicle, and never a fault" with scenarios {
+  with_tool(() => {
+    write_file("tows", csv_of([
+      "C1,Ann Lee,Basic,NA 1,unknown,2027-01-02T09:00:00Z,5",
+      "C2,Bob Diaz,Plus,No-Plate,battery,2027-01-02T12:00:00Z,80",
+    ]))
+    expect run_command("tows rates") == refused([placeholder("tows:3", "NOPLATE")])
+  })
+}
