@@ -15,6 +15,11 @@ pub data Refusal { file: Text, problems: List<Problem> }
 // A run is refused whole, with every file that has a problem.
 pub data BadFiles { refusals: List<Refusal> }
 
+// These stand in for a plate, so they'd join strangers' tows. They're in the form that's compared.
+const placeholders: List<Text> = ["N/A", "NA", "NONE", "UNKNOWN", "TBD", "NOPLATE"]
+
+fn has_placeholder(tow: Callout) -> Bool { placeholders.has(tow.breakdown.vehicle) }
+
 // The first record that has an id, or the first that has a tow's details.
 data Original { file: Str, record: read Record }
 
@@ -251,6 +256,11 @@ pub fn merge(take callouts: File, billed_files: [File]) -> Tows {
     every tow in result.new {
       every other in result.new { tow.id == other.id or not is_same_tow(tow, other) }
     }
+  }
+
+  // No new tow can share an incident with a stranger's through a listed placeholder.
+  claim if succeeds {
+    every tow in result.new { not has_placeholder(tow) }
   }
 
   claim if succeeds and rows.all_distinct(tow => tow.id) {

@@ -1,5 +1,7 @@
+import random
 import ./callouts_file { read_callouts }
 import ./rates_file { read_club }
+import ./spellings { respell_plate }
 
 // Basic and Twin cover the same miles, but are different plans.
 const rates = "hookup fee = 65\nrate per mile = 4.50\nplan Basic = 5\nplan Twin = 5\n"
@@ -129,4 +131,24 @@ test "a row with a new id is a new tow if anything else differs, however little"
 test "billed rows that differ only in id are still accepted, and so are their copies" {
   expect outcome(file_with("today", "c b a"), [file_with("sat", "a b"), file_with("sun", "c")])
     == ["billed: a b c", "new: ", "copies: c b a"]
+}
+
+fn file_with_plate(name: Str, id: Str, plate: Str) -> File {
+  file_of(name, ["{id},{tow_cells.replace("ABC 123", plate)}"])
+}
+
+test "a placeholder in any spelling is refused just when it's whole and new" (seed: u32) {
+  var rng = random.new(seed)
+  word = each("N/A", "NA", "none", "unknown", "TBD", "no plate")
+  vehicle = word.upper_ascii().replace(" ", "")
+  today = file_with_plate("today", "a", respell_plate(word, edit rng))
+  expect outcome(today, [])
+    == ["today:2: vehicle \"{vehicle}\" is a placeholder: give the plate or the VIN"]
+
+  sat = file_with_plate("sat", "a", respell_plate(word, edit rng))
+  expect outcome(today, [sat]) == ["billed: a", "new: ", "copies: a"]
+  for plate in ["{word}1", "X{word}", "{word}/", word[1..]] {
+    expect outcome(file_with_plate("today", "b", respell_plate(plate, edit rng)), [sat])
+      == ["billed: a", "new: b", "copies: "]
+  }
 }
