@@ -30,7 +30,8 @@ These hold across the callouts file and all the billed files.
     is left out. Each is the one that the whole run would print.
 14. The total adds up exactly the statements and corrections that are printed above it.
 15. A name that has no tow in any file is refused, so it never looks like a member who owes nothing.
-16. No new callout is billed if only its id sets it apart from another tow.
+16. No new callout is billed if only its id sets it apart from another tow, or if its vehicle is a
+    listed placeholder.
 17. A billed file that an earlier version accepted is still accepted.
 
 ## Other rules
@@ -46,6 +47,8 @@ These hold across the callouts file and all the billed files.
   follows Unicode's default rules, by which the Turkish faults "ARIZA" and "arıza" differ.
 - Tows at the same instant are taken in the order of their ids, compared as text, so `C10` comes
   before `C9`.
+- A row is checked for being the same tow as another only once its cells are good, and then for a
+  placeholder. So a renumbered row isn't asked for its plate, which would make it a second tow.
 - A "same tow" message names that tow's first row in the billed files, in the order of the command
   line, or else its first row in the callouts file.
 - Two ids are the same if they'd match as plans, except that their case counts. That holds across

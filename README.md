@@ -114,6 +114,11 @@ The matching goes no further: "flattire" and "flat/tire" aren't "flat tire", and
 **Other words make another fault, with a fresh allowance.** A repeat for "battery" mustn't be written
 as "dead battery" or "same".
 
+**Placeholders.** A new callout is a bad record if its whole vehicle matches `N/A`, `NA`, `none`,
+`unknown`, `TBD` or `no plate`, since that would join strangers' tows. Give the plate or the VIN.
+**Other placeholders, such as `XXX`, aren't detected,** and a fault can be any words. Billed files that
+already have a placeholder are accepted, and so are copies of those rows.
+
 ## Who pays
 A tow costs the hookup fee plus its miles at the rate. The member pays for the miles beyond what's
 left of the allowance. Each of those amounts is rounded to the nearest cent, with half a cent going
@@ -161,7 +166,8 @@ That no amount is negative is checked on every run.
 
 **Billed files.** It's proved, for the callouts that were read, that:
 - The files are accepted together just when none has a bad record of its own, all the rows that
-  share an id are copies, and no new callout differs from another row only in its id.
+  share an id are copies, and no new callout has a listed placeholder or differs from another row
+  only in its id. That the list is the one above is only tested.
 - Every tow in a billed file is ruled on once, however many copies it has.
 - Each new callout gets one statement, and no billed tow gets another. A billed tow gets one
   correction if the new tows change its shares, and otherwise nothing.

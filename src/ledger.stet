@@ -77,6 +77,10 @@ spec fn is_own_tow(tow: Callout, callouts: File, billed_files: [File]) -> Bool {
     }
 }
 
+spec fn may_be_new(tow: Callout, callouts: File, billed_files: [File]) -> Bool {
+  is_own_tow(tow, callouts, billed_files) and not has_placeholder(tow)
+}
+
 spec fn has_every_id(originals: Map<Text, Original>, billed_files: [File]) -> Bool {
   every file in billed_files {
     every record in file.contents.records {
@@ -167,6 +171,15 @@ fn renumbering(record: Record, first: Original) -> Problem? {
   }
 }
 
+fn placeholder(record: Record) -> Problem? {
+  if not has_placeholder(record.callout) { return none }
+  vehicle = record.callout.breakdown.vehicle
+  Problem {
+    line: record.line,
+    message: "vehicle \"{vehicle}\" is a placeholder: give the plate or the VIN",
+  }
+}
+
 // A billed callout can't be amended, so these rules spare the billed files and their copies.
 fn new_callout_problems(
   callouts: File,
@@ -178,13 +191,14 @@ fn new_callout_problems(
   spec records = callouts.contents.records
   claim if records.all(record => is_copy_or_new(record.callout, originals)) {
     result.is_empty() == every record in records {
-      is_billed(record.callout, billed_files) or is_own_tow(record.callout, callouts, billed_files)
+      is_billed(record.callout, billed_files) or may_be_new(record.callout, callouts, billed_files)
     }
   }
 
   firsts = originals_by_details(callouts, billed_files)
   callouts.contents.records.filter_map(record => {
-    problem = try renumbering(record, firsts[details_of(record.callout)])
+    // Renumbering comes first, since giving such a row its plate would bill that tow twice.
+    problem = try (renumbering(record, firsts[details_of(record.callout)]) else placeholder(record))
     if original_of(record.callout, originals) is none { problem } else { none }
   })
 }
@@ -208,7 +222,7 @@ pub fn merge(take callouts: File, billed_files: [File]) -> Tows {
     == (is_good(old callouts, billed_files)
       and every file in billed_files { is_good(file, billed_files) }
       and every tow in rows {
-        is_billed(tow, billed_files) or is_own_tow(tow, old callouts, billed_files)
+        is_billed(tow, billed_files) or may_be_new(tow, old callouts, billed_files)
       })
 
   // The billed tows are those of the billed files, and the new ones are all the other rows.

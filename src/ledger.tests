@@ -152,3 +152,8 @@ test "a placeholder in any spelling is refused just when it's whole and new" (se
       == ["billed: a", "new: b", "copies: "]
   }
 }
+
+test "a renumbered row is called the same tow, and isn't asked for its plate" {
+  expect outcome(file_with_plate("today", "7", "N/A"), [file_with_plate("sat", "007", "N/A")])
+    == ["today:2: {same_tow("7", "007", "sat:2")}"]
+}

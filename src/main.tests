@@ -859,7 +859,12 @@ test "of two new rows for one tow, the later line is the bad one" with scenarios
 test "a run is refused for just the new rows that the model finds bad" (seed: u32) with scenarios {
   with_tool(() => {
     var rng = random.new(seed), problems = List<Text>()
-    (prices, drawn) = random_club(edit rng)
+    (prices, with_plates) = random_club(edit rng)
+    stand_in = model.placeholders[rng.below(model.placeholders.size)]
+    drawn = with_plates.map(tow => {
+      if rng.below(8) == 0 { Tow { ..tow, vehicle: stand_in } } else { tow }
+    })
+
     renumbered = drawn.filter(_ => rng.below(4) == 0).map(tow => Tow { ..tow, id: "0{tow.id}" })
     tows = drawn + renumbered
     billed = write_export("billed", tows, edit rng)
@@ -870,6 +875,8 @@ test "a run is refused for just the new rows that the model finds bad" (seed: u3
       if model.find_same_tow(tow, earlier) is some(n) {
         place = if n < billed.size { "billed:{n + 2}" } else { "tows:{n - billed.size + 2}" }
         problems.push(same_tow("tows:{at + 2}", tow.id, earlier[n].id, place))
+      } else if tow.vehicle == stand_in {
+        problems.push(placeholder("tows:{at + 2}", stand_in))
       }
     }
 
@@ -903,5 +910,37 @@ test "a placeholder is a whole vehicle, and never a fault" with scenarios {
       "C2,Bob Diaz,Plus,No-Plate,battery,2027-01-02T12:00:00Z,80",
     ]))
     expect run_command("tows rates") == refused([placeholder("tows:3", "NOPLATE")])
+  })
+}
+
+test "renumbered rows and placeholders that are already billed are ruled on as before"
+    with scenarios {
+  seven = "7,Ann Lee,Basic,ABC 123,battery,2027-01-02T14:00:00Z,5"
+  no_plate = "C3,Bob Diaz,Plus,N/A,brakes,2027-01-02T15:00:00Z,80"
+  stdout = """
+    C4: club pays $65.00, Ann Lee owes $22.50, of $87.50
+      ABC123 was towed 5 miles for battery at 2027-01-02T14:00:01Z.
+      Repeat of 007: same vehicle and fault, within 48 hours of 2027-01-02T14:00:00Z.
+      The Basic plan covers 5 miles per incident: 0 miles available, 0 miles left after this tow.
+      The club pays the $65.00 hookup fee and for 0 miles, and the member for 5 miles, at $4.50 a mile.
+
+    C5: club pays $87.50, Cy Park owes $4.50, of $92.00
+      NONE2 was towed 6 miles for unknown at 2027-01-03T08:00:00Z.
+      New incident: no earlier tow of this vehicle for this fault.
+      The Basic plan covers 5 miles per incident: 5 miles available, 0 miles left after this tow.
+      The club pays the $65.00 hookup fee and for 5 miles, and the member for 1 mile, at $4.50 a mile.
+
+    Total: 2 new, 0 corrected, 2 already billed: club pays $152.50, members owe $27.00, of $179.50
+
+    """
+  with_tool(() => {
+    write_file("tows", csv_of([
+      seven,
+      no_plate,
+      "C4,Ann Lee,Basic,ABC 123,battery,2027-01-02T14:00:01Z,5",
+      "C5,Cy Park,Basic,NONE 2,unknown,2027-01-03T08:00:00Z,6",
+    ]))
+    write_file("billed", csv_of(["00{seven}", seven, no_plate]))
+    expect run_command("tows rates billed") == CommandResult { stdout }
   })
 }

@@ -84,6 +84,8 @@ pub fn find_same_tow(tow: Tow, earlier: [Tow]) -> Int? {
   earlier.find_where(other => Tow { ..other, id: tow.id } == tow)
 }
 
+pub const placeholders: List<Text> = ["N/A", "NA", "NONE", "UNKNOWN", "TBD", "NOPLATE"]
+
 // With no name, everyone's tows are shown. The model's names are all ASCII.
 pub fn is_shown(tow: Tow, name: Str?) -> Bool {
   wanted = name else return true
