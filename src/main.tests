@@ -944,3 +944,32 @@ test "renumbered rows and placeholders that are already billed are ruled on as b
     expect run_command("tows rates billed") == CommandResult { stdout }
   })
 }
+
+test "a full stop in a name doesn't hide a member's tow, but a comma makes another name"
+    with scenarios {
+  stdout = """
+    C2: club pays $65.00, Ann B Lee owes $22.50, of $87.50
+      ABC123 was towed 5 miles for battery at 2027-01-03T09:00:00Z.
+      Repeat of C1: same vehicle and fault, within 48 hours of 2027-01-02T14:00:00Z.
+      The Basic plan covers 5 miles per incident: 0 miles available, 0 miles left after this tow.
+      The club pays the $65.00 hookup fee and for 0 miles, and the member for 5 miles, at $4.50 a mile.
+
+    C4: club pays $74.00, ANN B.LEE owes $0.00, of $74.00
+      ABC123 was towed 2 miles for flat tire at 2027-01-03T11:00:00Z.
+      New incident: no earlier tow of this vehicle for this fault.
+      The Basic plan covers 5 miles per incident: 5 miles available, 3 miles left after this tow.
+      The club pays the $65.00 hookup fee and for 2 miles, and the member for 0 miles, at $4.50 a mile.
+
+    Total: 2 new, 0 corrected, 0 already billed: club pays $139.00, members owe $22.50, of $161.50
+
+    """
+  with_tool(() => {
+    write_file("tows", csv_of([
+      "C2,Ann B Lee,Basic,ABC 123,battery,2027-01-03T09:00:00Z,5",
+      `C3,"Ann B, Lee",Basic,JKL 456,engine,2027-01-03T10:00:00Z,9`,
+      "C4,ANN B.LEE,Basic,ABC 123,flat tire,2027-01-03T11:00:00Z,2",
+    ]))
+    write_file("billed", csv_of(["C1,Ann B. Lee,Basic,ABC 123,battery,2027-01-02T14:00:00Z,5"]))
+    expect run_command(`tows rates billed --member "Ann B. Lee"`) == CommandResult { stdout }
+  })
+}
