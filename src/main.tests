@@ -3,7 +3,7 @@ import random
 import unicode
 import server/scenarios { CommandResult, run_command, start_command, write_file }
 import ./model { Plan, Prices, Tow, two_places }
-import ./spellings { respell_fault, respell_name, respell_plate }
+import ./spellings { respell_fault, respell_member, respell_name, respell_plate }
 
 const rates = "hookup fee = 65\nrate per mile = 4.50\nplan Basic = 5\nplan Plus = 100\n"
 const columns = "id,member,plan,vehicle,fault,time,miles"
@@ -57,11 +57,24 @@ fn random_amount(most: Int, edit rng: random.Rng) -> Int {
   if rng.below(2) == 0 { 100 * rng.below(most + 1) } else { rng.below(100 * most + 1) }
 }
 
+const member_names: List<Text> = [
+  "Ann",
+  "ANN",
+  "Ann.",
+  "A.nn",
+  "Ann Lee",
+  "Ann\u{ff0e}Lee",
+  "Ann… Lee",
+  "Lee, Bo",
+  "lee,  bo",
+  "Lee. Bo",
+]
+
 // There are few values, so that tows often tie, repeat and land on or just past a window's end.
 fn random_tow(number: Int, plans: [Plan], edit rng: random.Rng) -> Tow {
   Tow {
     id: "C{number}",
-    member: ["Ann", "ANN", "Ann Lee", "Lee, Bo", "lee,  bo"][rng.below(5)],
+    member: member_names[rng.below(member_names.size)],
     plan: plans[rng.below(plans.size)],
     vehicle: ["ABO12", "AB012"][rng.below(2)],
     fault: ["flat tire", "flat tires", "flattire"][rng.below(3)],
@@ -779,6 +792,7 @@ test "a blank, missing or second name is a wrong argument, whatever the files" w
     ("''", "can't be blank"),
     ("'  '", "can't be blank"),
     ("'\t\u{a0}\u{200b}'", "can't be blank"),
+    ("'. \u{ff0e}…'", "can't be blank"),
     ("", "needs a value"),
     ("Ann --member Bob", "was given twice"),
   )
@@ -809,7 +823,7 @@ test "for one member too, the whole output is a simple model's" (seed: u32) with
 
     today = write_export("tows", tows, edit rng)
     for name in ["Ann", "Ann Lee", "Lee, Bo", "Lee Bo"] {
-      typed = respell_name(name, edit rng)
+      typed = respell_member(name, edit rng)
       expected = if not (today + billed).any(tow => model.is_shown(tow, name)) {
         CommandResult { exit_code: 2, stderr: "towcover: no callouts for member \"{typed}\"\n" }
       } else if billed_names.is_empty() {

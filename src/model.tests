@@ -86,10 +86,16 @@ pub fn find_same_tow(tow: Tow, earlier: [Tow]) -> Int? {
 
 pub const placeholders: List<Text> = ["N/A", "NA", "NONE", "UNKNOWN", "TBD", "NOPLATE"]
 
-// With no name, everyone's tows are shown. The model's names are all ASCII.
+// The model's names are all ASCII, but for the other ways to type a full stop.
+fn name_words(name: Str) -> List<Text> {
+  spaced = name.replace(".", " ").replace("\u{ff0e}", " ").replace("…", " ")
+  spaced.lower_ascii().words().map(word => Text(word))
+}
+
+// With no name, everyone's tows are shown.
 pub fn is_shown(tow: Tow, name: Str?) -> Bool {
   wanted = name else return true
-  tow.member.lower_ascii().words().list() == wanted.lower_ascii().words().list()
+  name_words(tow.member) == name_words(wanted)
 }
 
 // All that the program should print, when it's given no billed files.

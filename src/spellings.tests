@@ -83,16 +83,22 @@ pub fn respell_name(name: Str, edit rng: Rng) -> Text {
   spelled + sometimes(invisibles, edit rng)
 }
 
-// Also puts dashes, full stops and commas at either end, and between the words, with or without a
-// space.
-pub fn respell_fault(fault: Str, edit rng: Rng) -> Text {
-  gaps = spaces + dashes + full_stops + commas
+// Also puts these gaps at either end, and between the words, with or without a space.
+fn respell_words(words: Str, gaps: [Text], edit rng: Rng) -> Text {
   var spelled = sometimes(gaps, edit rng)
-  for c in fault.chars {
+  for c in words.chars {
     spelled.add(if c == ' ' { one_of(gaps, edit rng) + sometimes(gaps, edit rng) } else { "{c}" })
   }
 
   respell_name(spelled + sometimes(gaps, edit rng), edit rng)
+}
+
+pub fn respell_fault(fault: Str, edit rng: Rng) -> Text {
+  respell_words(fault, spaces + dashes + full_stops + commas, edit rng)
+}
+
+pub fn respell_member(member: Str, edit rng: Rng) -> Text {
+  respell_words(member, spaces + full_stops, edit rng)
 }
 
 // Also puts spaces, dashes and full stops anywhere.
