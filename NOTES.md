@@ -78,5 +78,5 @@ These hold across the callouts file and all the billed files.
 - With `--member`, unreadable files and bad records are reported before an unknown name, since a bad
   record could be that member's only tow.
 - With `--member`, only that member's sums have to fit, whether or not the whole run's would.
-- A name of only spaces and invisible characters is blank. It's refused before any file is read, and
-  so is a second `--member`, since dropping either name would hide that member's bills.
+- A name of only spaces, full stops and invisible characters is blank. It's refused before any file is
+  read, and so is a second `--member`, since dropping either name would hide that member's bills.

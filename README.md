@@ -94,7 +94,9 @@ files, and needs no billed files. Everyone's tows are still checked and ruled on
 one that the whole run prints, and its reason may name another member's tow of the same vehicle.
 
 The whole name has to match, as plans do: case and extra spaces don't count, but "Ann Lee" isn't "Ann
-Leeson". The program can't tell two people with one name apart, so **both are shown.**
+Leeson". Here a full stop also counts as a space, so "Ann B. Lee" is "Ann B Lee". Other punctuation
+still counts, so "Lee, Ann" isn't "Lee Ann". Each statement shows the name as its row has it. The
+program can't tell two people with one name apart, so **both are shown.**
 
 A run with billed files ends with that member's own total, where "already billed" counts their rows
 in the callouts file that are copies. If they have nothing new or corrected, it's the only line.

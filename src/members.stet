@@ -1,18 +1,24 @@
 // Picks one member's part out of a run. With no name, everyone's tows are shown.
+import unicode
 import ./billing { Bill, Entry }
 import ./incidents { Callout }
-import ./input { name_key }
+import ./input { plain_form }
 
-pub type Name = Text where not name_key(it).is_empty(), "can't be blank"
+// The form in which members' names are compared. It's a plan's, but a full stop counts as a space.
+fn member_key(name: Str) -> Text {
+  unicode.name_key(plain_form(name).replace(".", " ").words().list().join(" "))
+}
+
+pub type Name = Text where not member_key(it).is_empty(), "can't be blank"
 
 pub data UnknownMember { name: Text }
 
-// A tow is a member's if its whole name matches theirs, as plans match.
+// A tow is a member's if its whole name matches theirs.
 pub spec fn is_shown(tow: Callout, name: Name?) -> Bool {
   given = name else return true
-  name_key(tow.member) returns _
-    and name_key(given) returns _
-    and name_key(tow.member) == name_key(given)
+  member_key(tow.member) returns _
+    and member_key(given) returns _
+    and member_key(tow.member) == member_key(given)
 }
 
 spec fn is_shown_entry(entry: Entry, bill: Bill, name: Name?) -> Bool {
@@ -23,8 +29,8 @@ spec fn is_shown_entry(entry: Entry, bill: Bill, name: Name?) -> Bool {
 pub fn count_shown(take tows: List<Callout>, name: Name?) -> Size {
   claim result == (old tows).count(tow => is_shown(tow, name))
 
-  key = name_key(name else return tows.size)
-  tows.count(tow => name_key(tow.member) == key)
+  key = member_key(name else return tows.size)
+  tows.count(tow => member_key(tow.member) == key)
 }
 
 // Every ruling stays, since another member's tow can be the reason for one that's shown.
@@ -39,7 +45,7 @@ pub fn shown_part(take bill: Bill, name: Name?) -> Bill {
   // Nobody is shown another member's bill, and none of their own is left out.
   claim if succeeds and name is some(asked) {
     every entry in result.entries {
-      name_key(result.rulings[entry.at].callout.member) == name_key(asked)
+      member_key(result.rulings[entry.at].callout.member) == member_key(asked)
     }
   }
 
@@ -52,11 +58,11 @@ pub fn shown_part(take bill: Bill, name: Name?) -> Bill {
   claim if name is none { succeeds and result == whole }
 
   given = name else return bill
-  key = name_key(given)
-  if not bill.rulings.any(ruling => name_key(ruling.callout.member) == key) {
+  key = member_key(given)
+  if not bill.rulings.any(ruling => member_key(ruling.callout.member) == key) {
     fail UnknownMember { name: given }
   }
 
-  entries = bill.entries.filter(entry => name_key(bill.rulings[entry.at].callout.member) == key)
+  entries = bill.entries.filter(entry => member_key(bill.rulings[entry.at].callout.member) == key)
   Bill { rulings: take bill.rulings, entries }
 }
