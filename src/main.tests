@@ -987,3 +987,31 @@ test "a full stop in a name doesn't hide a member's tow, but a comma makes anoth
     expect run_command(`tows rates billed --member "Ann B. Lee"`) == CommandResult { stdout }
   })
 }
+
+test "a time may leave out its seconds, even in a copy" with scenarios {
+  stdout = """
+    C2: club pays $74.00, Ann Lee owes $9.00, of $83.00
+      ABC123 was towed 4 miles for battery at 2027-01-04T14:00:00Z.
+      Repeat of C1: same vehicle and fault, within 48 hours of 2027-01-02T14:00:00Z.
+      The Basic plan covers 5 miles per incident: 2 miles available, 0 miles left after this tow.
+      The club pays the $65.00 hookup fee and for 2 miles, and the member for 2 miles, at $4.50 a mile.
+
+    C3: club pays $83.00, Ann Lee owes $0.00, of $83.00
+      ABC123 was towed 4 miles for battery at 2027-01-04T14:01:00Z.
+      New incident: over 48 hours since C1 opened the last one, at 2027-01-02T14:00:00Z.
+      The Basic plan covers 5 miles per incident: 5 miles available, 1 mile left after this tow.
+      The club pays the $65.00 hookup fee and for 4 miles, and the member for 0 miles, at $4.50 a mile.
+
+    Total: 2 new, 0 corrected, 1 already billed: club pays $157.00, members owe $9.00, of $166.00
+
+    """
+  with_tool(() => {
+    write_file("tows", csv_of([
+      "C1,Ann Lee,Basic,ABC 123,battery,2027-01-02T09:00-05:00,3",
+      "C2,Ann Lee,Basic,ABC 123,battery,2027-01-04T14:00Z,4",
+      "C3,Ann Lee,Basic,ABC 123,battery,2027-01-04 19:31+05:30,4",
+    ]))
+    write_file("billed", csv_of(["C1,Ann Lee,Basic,ABC 123,battery,2027-01-02T14:00:00Z,3"]))
+    expect run_command("tows rates billed") == CommandResult { stdout }
+  })
+}
