@@ -514,3 +514,26 @@ test "a line break of any kind, in any cell, is refused on the line where its ro
     }
   }
 }
+
+fn file_at(towed_at: Str) -> Text { "{columns}\nC1,Ann,Basic,V1,belt,{towed_at},3" }
+
+// A few of the days, hours and minutes are out of range, and then both forms have to be refused.
+test "leaving out :00 seconds changes nothing, in any form of time" (seed: u32) {
+  var rng = random.new(seed)
+  year = [0, 9999, rng.below(10_000)][rng.below(3)]
+  date = "{year.zero_pad(4)}-{(1 + rng.below(12)).zero_pad(2)}-{(1 + rng.below(31)).zero_pad(2)}"
+  clock = "{rng.below(25).zero_pad(2)}:{rng.below(61).zero_pad(2)}"
+  for separator in ["T", "t", " "] {
+    for offset in ["Z", "z", "-05:00", "+05:30", "-00:00", "+0530", "-0500", "+14", "-05"] {
+      start = "{date}{separator}{clock}"
+      expected = read_all(file_at("{start}:00{offset}")) catch _ { [] }
+      expect (read_all(file_at("{start}{offset}")) catch _ { [] }) == expected
+    }
+  }
+}
+
+test "a time still needs its minutes and an offset, and a fraction needs its seconds" {
+  ending =
+    each("09:30", "09Z", "09-05:00", "09+05Z", "09:3Z", "09:30:Z", "09:30.5Z", "09:30 Z", "09:3é")
+  expect refused_lines(file_at("2027-01-04T{ending}")) == [2]
+}

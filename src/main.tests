@@ -94,10 +94,11 @@ fn random_tows(count: Int, plans: [Plan], edit rng: random.Rng) -> List<Tow> {
   tows
 }
 
-// Spells the names in any way, and gives the time in any zone.
+// Spells the names in any way, and gives the time in any zone, with or without its :00 seconds.
 fn row_of(tow: Tow, edit rng: random.Rng) -> Text {
   (offset, minutes) = [("Z", 0), ("-05:00", -300), ("+05:30", 330)][rng.below(3)]
-  local = model.clock_text(tow.second + 60 * minutes)
+  clock = model.clock_text(tow.second + 60 * minutes)
+  local = if rng.below(2) == 0 { clock.trim_suffix(":00") } else { clock[..] }
   plan = respell_name(tow.plan.name, edit rng)
   vehicle = respell_plate(tow.vehicle, edit rng)
   fault = respell_fault(tow.fault, edit rng)
@@ -1013,5 +1014,31 @@ test "a time may leave out its seconds, even in a copy" with scenarios {
     ]))
     write_file("billed", csv_of(["C1,Ann Lee,Basic,ABC 123,battery,2027-01-02T14:00:00Z,3"]))
     expect run_command("tows rates billed") == CommandResult { stdout }
+  })
+}
+
+test "a header that runs on into a callout is refused, in either form of time" with scenarios {
+  last_heading = each("", ",note")
+  row = "C1,Ann,Basic,V1,belt,2027-01-02T09:00{each(":00", "")}Z,5{last_heading}"
+  below = each("", "\n{ann_repeat}{last_heading}")
+  with_tool(() => {
+    write_file("tows", "{columns}{last_heading}{row}{below}")
+    expect run_command("tows rates")
+      == refused(["tows:1: the header runs on into a callout: lines should end with LF or CR LF"])
+  })
+}
+
+test "a billed file may have a heading that's a time without seconds, and be sent again"
+    with scenarios {
+  billed = "{columns},2027-01-02T23:59Z\n{ann_first},\n"
+  with_tool(() => {
+    write_file("sat", billed)
+    expect run_command("sat rates sat") == CommandResult {
+      stdout: "Total: 0 new, 0 corrected, 1 already billed: club pays $0.00, members owe $0.00, of $0.00\n",
+    }
+
+    write_file("tows", "{billed}{ann_repeat},\n")
+    expect run_command("tows rates sat")
+      == refused(["tows:1: the header runs on into a callout: lines should end with LF or CR LF"])
   })
 }
