@@ -1,7 +1,9 @@
 # Notes
 
 ## Open questions for the owner
-None.
+- Should a billed file be refused if a heading is a time without seconds? Its header may have run on
+  into a callout, which is then not ruled on. Such files have always been accepted, so rule 17 keeps
+  them, though one whose heading has seconds is refused.
 
 ## What must always hold
 These hold across the callouts file and all the billed files.
@@ -32,7 +34,8 @@ These hold across the callouts file and all the billed files.
 15. A name that has no tow in any file is refused, so it never looks like a member who owes nothing.
 16. No new callout is billed if only its id sets it apart from another tow, or if its vehicle is a
     listed placeholder.
-17. A billed file that an earlier version accepted is still accepted.
+17. A billed file that was accepted before rule 16 is still accepted.
+18. Leaving out a time's `:00` seconds never changes a bill.
 
 ## Other rules
 - Each callout has its own `id`, and names the `plan` that its member held at the time.
@@ -66,7 +69,8 @@ These hold across the callouts file and all the billed files.
 - A member, a vehicle or a fault needs a letter or a digit, so a ditto mark or `?` is a bad record.
 - Lines end with LF or CR LF. A lone CR, a vertical tab, a form feed, NEL, U+2028 and U+2029 count as
   line breaks too, and are refused anywhere in either file, except at the edge of a line of the rates.
-- A heading that's a time is refused, since the header may have run on into a callout.
+- A heading that's a time is refused, since the header may have run on into a callout. One without
+  seconds is allowed in a billed file, and in a callouts file that has callouts which are all billed.
 - A file needn't end with a line break, since some spreadsheets write none.
 - Both prices and at least one plan have to be set, and nothing may be set twice.
 - Only the first mistake in each record is reported. A bad header, a line break in a cell or broken

@@ -24,7 +24,7 @@ All are UTF-8. Miles and dollars are plain numbers with up to two decimal places
     C1,Ann Lee,Basic,ABC 123,battery,2027-01-02T09:00:00-05:00,3
 
 Each `id` is unique in its file, `plan` is one from the rates file, and `time` ends with an offset or
-`Z`.
+`Z`. A time needs its minutes, but may leave out its seconds, as in `2027-01-02T09:00-05:00`.
 
 **Each row is one line.** A quoted cell may have commas and doubled quotes, but a line break of any
 kind is a bad record, even in a heading or a note.
@@ -136,9 +136,10 @@ couldn't be written. A closed pipe, as with `| head`, gives 141.
 
 ## What's proved, and what's only tested
 The proofs cover runs that finish. They don't rule out a crash, such as running out of memory.
-Three jobs that the rules below rely on are only tested:
+Four jobs that the rules below rely on are only tested:
 - **Reading the command line and the rates file,** including the longest tow and its default, and
   refusing a blank name.
+- **Reading a time that has no seconds,** and so that leaving out `:00` changes no bill.
 - **Deciding when two spellings are the same** id, member, vehicle, fault, plan or heading. The
   tests use random spellings. Plates are also tried with every space, dash and invisible character
   in Unicode, and both plates and faults with every punctuation mark and symbol.
@@ -169,7 +170,8 @@ That no amount is negative is checked on every run.
 **Billed files.** It's proved, for the callouts that were read, that:
 - The files are accepted together just when none has a bad record of its own, all the rows that
   share an id are copies, and no new callout has a listed placeholder or differs from another row
-  only in its id. That the list is the one above is only tested.
+  only in its id. That the list is the one above is only tested. There's one more condition: a
+  callouts file in which a heading was found to be a time needs callouts, which are all billed.
 - Every tow in a billed file is ruled on once, however many copies it has.
 - Each new callout gets one statement, and no billed tow gets another. A billed tow gets one
   correction if the new tows change its shares, and otherwise nothing.

@@ -14,14 +14,31 @@ part callouts_file_spec
 pub data Record { line: Int, callout: Callout }
 
 // A file's good records, and the problems with the rest. Each list is in line order.
-pub data Contents { records: List<Record>, problems: List<Problem> }
+// `run_on` is set if a heading is a time. One without seconds doesn't refuse the file by itself,
+// since billed files may have one.
+pub data Contents { records: List<Record>, problems: List<Problem>, run_on: Problem? = none }
 
 type Column = id | member | plan | vehicle | fault | time | miles
 
 // `positions` has a place in the row for every column.
 type Header { width: Size, positions: Map<Column, Size> }
 
-fn is_time(text: Str) -> Bool { time.parse(unicode.trim(text)) is not none }
+const minutes_end = "2027-01-04T09:30".size
+
+// Reads any time that `time.parse` does, which may also go straight from its minutes to its offset.
+fn parse_time(text: Str) -> Moment? {
+  claim if time.parse(text) is some(moment) { result == moment }
+
+  if time.parse(text) is some(moment) { return moment }
+  if (try text.get(minutes_end)) is not 'Z' | 'z' | '+' | '-' { return none }
+  time.parse("{text[..minutes_end]}:00{text[minutes_end..]}")
+}
+
+fn is_time(text: Str) -> Bool { parse_time(unicode.trim(text)) is not none }
+
+fn is_time_with_seconds(text: Str) -> Bool { time.parse(unicode.trim(text)) is not none }
+
+const run_on_message = "the header runs on into a callout: {line_end_advice}"
 
 fn read_header(cells: [Text]) -> Header {
   claim if succeeds { result.width == cells.size }
@@ -30,9 +47,7 @@ fn read_header(cells: [Text]) -> Header {
   }
 
   // Otherwise the callouts would pass for the headings of ignored columns.
-  if cells.any(cell => is_time(cell)) {
-    fail BadRecord { message: "the header runs on into a callout: {line_end_advice}" }
-  }
+  if cells.any(cell => is_time_with_seconds(cell)) { fail BadRecord { message: run_on_message } }
 
   names = cells.map(cell => name_key(cell))
   var positions = Map<Column, Size>(), mistakes = List<Text>()
@@ -97,7 +112,7 @@ fn read_fault(text: Str) -> Text {
 
 // An offset is required, since 48 hours on a local clock can be 47 or 49 real ones.
 fn read_time(text: Str) -> Moment {
-  time.parse(text) else fail BadRecord {
+  parse_time(text) else fail BadRecord {
     message: "time \"{text}\" should be a real time with an offset, such as 2027-01-04T09:30:00-05:00",
   }
 }
@@ -242,12 +257,14 @@ pub fn read_callouts(text: Str, club: Club) -> Contents {
   lines = text.lines()
   var line: Size = 0
   var records = List<Record>(), problems = List<Problem>(), id_lines = Map<Text, Int>()
+  var run_on: Problem? = none
   {
     headings = next_row(lines, edit line) else {
       problems.push(Problem { line: 1, message: "there's no header row" })
       return Contents { records, problems }
     }
 
+    if headings.any(cell => is_time(cell)) { run_on = Problem { line, message: run_on_message } }
     header = read_header(headings)
     spec var done = 1
     while next_row(lines, edit line) is some(row) {
@@ -270,5 +287,5 @@ pub fn read_callouts(text: Str, club: Club) -> Contents {
     problems.push(Problem { line, message: bad.message })
   }
 
-  Contents { records, problems }
+  Contents { records, problems, run_on }
 }

@@ -215,6 +215,16 @@ fn refusal(file: File, originals: Map<Text, Original>, others: [Problem]) -> Ref
   Refusal { file: file.name, problems: problems.sorted_by(problem => problem.line else 0) }
 }
 
+// A header that may hide a callout is refused, unless this is a billed file that's being sent
+// again.
+fn run_on_refusal(callouts: File, originals: Map<Text, Original>) -> Refusal? {
+  problem = try callouts.contents.run_on
+  records = callouts.contents.records
+  is_all_billed = records.all(record => original_of(record.callout, originals) is not none)
+  if is_all_billed and not records.is_empty() { return none }
+  Refusal { file: callouts.name, problems: [problem] }
+}
+
 // Returns every tow or fails, since a bad record in one file could be a first tow for another.
 pub fn merge(take callouts: File, billed_files: [File]) -> Tows {
   spec rows = callouts_in(old callouts)
@@ -223,6 +233,9 @@ pub fn merge(take callouts: File, billed_files: [File]) -> Tows {
       and every file in billed_files { is_good(file, billed_files) }
       and every tow in rows {
         is_billed(tow, billed_files) or may_be_new(tow, old callouts, billed_files)
+      }
+      and if (old callouts).contents.run_on is not none {
+        rows.size > 0 and every tow in rows { is_billed(tow, billed_files) }
       })
 
   // The billed tows are those of the billed files, and the new ones are all the other rows.
@@ -284,7 +297,8 @@ pub fn merge(take callouts: File, billed_files: [File]) -> Tows {
   originals = originals_by_key(billed_files)
   var refusals = billed_files.filter_map(file => refusal(file, originals, []))
   new_problems = new_callout_problems(callouts, billed_files, originals)
-  if refusal(callouts, originals, new_problems) is some(first) { refusals.insert(0, first) }
+  own = run_on_refusal(callouts, originals) else refusal(callouts, originals, new_problems)
+  if own is some(first) { refusals.insert(0, first) }
   if not refusals.is_empty() { fail BadFiles { refusals } }
 
   billed = originals.map((_, original) => original.record.callout)
