@@ -1042,3 +1042,11 @@ test "a billed file may have a heading that's a time without seconds, and be sen
       == refused(["tows:1: the header runs on into a callout: lines should end with LF or CR LF"])
   })
 }
+
+test "a refusal gives the code of a character that can't be seen" with scenarios {
+  with_tool(() => {
+    write_file("tows", csv_of(["C1,Ann Lee,Basic,ABC 123\u{200e},battery,2027-01-02T14:00:00Z,5"]))
+    expect run_command("tows rates")
+      == refused(["tows:2: vehicle has a line break or a control character: U+200E"])
+  })
+}
