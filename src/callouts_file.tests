@@ -537,3 +537,32 @@ test "a time still needs its minutes and an offset, and a fraction needs its sec
     each("09:30", "09Z", "09-05:00", "09+05Z", "09:3Z", "09:30:Z", "09:30.5Z", "09:30 Z", "09:3é")
   expect refused_lines(file_at("2027-01-04T{ending}")) == [2]
 }
+
+fn file_with_marks(column: Column, marks: Str) -> Text {
+  var cells = "C1,{tow_cells.replace(",3", ",35")}".split(',').map(cell => Text(cell))
+  cells[Int(column)].insert(1, marks)
+  "{columns}\n{cells.join(",")}"
+}
+
+// Whether the message has this character's code, as Unicode writes it, and no other.
+fn ends_with_code(message: Str, c: Char) -> Bool {
+  code = message.cut_text("U+").1 else return false
+  code.parse_digits(16) == Int(c) and code == code.upper_ascii() and code.size >= 4
+}
+
+test "in every column, a refusal gives the code of the cell's first control character" {
+  column = each(Column.all)
+  for c in chars_with("Control") + chars_with("Bidi_Control") {
+    if line_ends.has("{c}") { continue }
+    [message] = problems(file_with_marks(column, "{c}\u{200f}")) else panic("one row is bad")
+    expect message.starts_with("2: {column.name} has ") and ends_with_code(message, c)
+  }
+}
+
+test "a time or miles that's refused for any invisible character gives its code too" {
+  column = each(Column.time, Column.miles)
+  for c in chars_with("Default_Ignorable_Code_Point") {
+    [message] = problems(file_with_marks(column, "{c}")) else panic("one row is bad")
+    expect message.starts_with("2: {column.name} ") and ends_with_code(message, c)
+  }
+}
