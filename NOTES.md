@@ -65,7 +65,10 @@ These hold across the callouts file and all the billed files.
   dropped. There's no limit on dates, so a mistyped year opens another incident.
 - A tow of 0 miles costs the hookup fee, and can open an incident.
 - Blank rows are skipped, and spaces around a cell are dropped. A blank cell, or one with a control
-  character, makes a bad record, unless its column is ignored.
+  character, makes a bad record, unless its column is ignored. A cell of only invisible characters is
+  called blank.
+- A time or an amount with an invisible character is refused with that character's code, even in the
+  rates.
 - A member, a vehicle or a fault needs a letter or a digit, so a ditto mark or `?` is a bad record.
 - Lines end with LF or CR LF. A lone CR, a vertical tab, a form feed, NEL, U+2028 and U+2029 count as
   line breaks too, and are refused anywhere in either file, except at the edge of a line of the rates.

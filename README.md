@@ -128,7 +128,9 @@ up. The club pays the rest, which includes the hookup fee on every tow, even a r
 
 ## Bad records
 If any file has a bad record, nothing is billed, since skipping a first tow would give its repeat a fresh
-allowance. The bad records are listed on standard error, by file and line.
+allowance. The bad records are listed on standard error, by file and line. A cell that's refused for a
+control character, such as a pasted direction mark, is reported with the first one's code, as in
+`U+200E`.
 
 The exit code is 0 if everything was billed, 1 for bad records or a total that's too large to count,
 2 for wrong arguments, a member with no callouts or a file that can't be read, and 3 if the output

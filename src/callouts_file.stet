@@ -4,7 +4,8 @@ import time
 import unicode
 import ./incidents { Breakdown, Callout }
 import ./input {
-  BadRecord, Problem, has_odd_line_end, line_end_advice, name_key, plain_form, read_digits,
+  BadRecord, Problem, char_code, has_odd_line_end, invisible_note, line_end_advice, name_key,
+  plain_form, read_digits,
 }
 import ./pricing { Hundredths, Miles, miles_text }
 import ./rates_file { Club }
@@ -80,8 +81,10 @@ fn Header.cell(self, row: [Text], column: Column) -> Text {
     fail BadRecord { message: "{column.name} is blank" }
   }
 
-  if text.chars.any(c => c.is_unsafe_to_print()) {
-    fail BadRecord { message: "{column.name} has a line break or a control character" }
+  if text.chars.first_where(c => c.is_unsafe_to_print()) is some(control) {
+    fail BadRecord {
+      message: "{column.name} has a line break or a control character: {char_code(control)}",
+    }
   }
 
   // A ditto mark, a dash or a question mark stands in for a name, and would match the wrong tows.
@@ -113,7 +116,8 @@ fn read_fault(text: Str) -> Text {
 // An offset is required, since 48 hours on a local clock can be 47 or 49 real ones.
 fn read_time(text: Str) -> Moment {
   parse_time(text) else fail BadRecord {
-    message: "time \"{text}\" should be a real time with an offset, such as 2027-01-04T09:30:00-05:00",
+    message: "time \"{text}\" should be a real time with an offset, such as 2027-01-04T09:30:00-05:00"
+      + invisible_note(text),
   }
 }
 

@@ -190,7 +190,7 @@ test "every bad record is reported with its line" {
     "8: fault is blank",
     "9: time \"2027-01-04T09:30:00\" {advice}",
     "10: time \"2027-02-29T09:30:00Z\" {advice}",
-    "11: member has a line break or a control character",
+    "11: member has a line break or a control character: U+0009",
     "12: expected 7 cells, but found 8",
     "13: expected 7 cells, but found 2",
     `14: miles "90000000000000000" is too large: the longest tow is 1000 miles`,

@@ -22,6 +22,15 @@ pub fn has_odd_line_end(line: Str) -> Bool {
   not line.is_ascii() and line.chars.any(c => c is '\u{85}' | '\u{2028}' | '\u{2029}')
 }
 
+// Names a character as Unicode does, such as U+200E.
+pub fn char_code(c: Char) -> Text { "U+{Int(c).hex(4).upper_ascii()}" }
+
+// Ends a message that quotes `text`, if that could look right and still be refused.
+pub fn invisible_note(text: Str) -> Text {
+  c = text.chars.first_where(c => unicode.is_default_ignorable(c)) else return ""
+  ", but it has the invisible character {char_code(c)}"
+}
+
 // Reads plain digits with up to two decimal places, or returns none if they're too large to count.
 // `label` names the value in a message.
 pub fn read_digits<D: Decimal>(label: Str, text: Str) -> D? {
@@ -29,7 +38,9 @@ pub fn read_digits<D: Decimal>(label: Str, text: Str) -> D? {
   fraction = after_point else ""
   digits = "{whole}{fraction}"
   if digits.is_empty() or not digits.bytes.all(byte => byte.is_digit()) {
-    fail BadRecord { message: "{label} \"{text}\" should be a number such as 12.50, with no sign" }
+    fail BadRecord {
+      message: "{label} \"{text}\" should be a number such as 12.50, with no sign{invisible_note(text)}",
+    }
   }
 
   if fraction.size > 2 and fraction.bytes[2..].any(digit => digit != '0') {

@@ -236,7 +236,7 @@ test "a tow that's longer than the longest stops the run" with scenarios {
 test "a bad first tow stops its repeat from being billed" with scenarios {
   with_tool(() => {
     write_file("bad", csv_of(rows).replace("-04:00,3", "-04:00,3\u{1b}"))
-    stderr = "towcover: bad:2: miles has a line break or a control character\n"
+    stderr = "towcover: bad:2: miles has a line break or a control character: U+001B\n"
       + "towcover: nothing was billed: mend 1 problem and run again\n"
     expect run_command("bad rates") == CommandResult { exit_code: 1, stderr }
   })
