@@ -65,6 +65,7 @@ test "a row with a billed id is a bad record if anything else differs, in either
     ("C1", "Ｃ1"),
     ("Ann Lee", "ann lee"),
     ("Ann Lee", "Ann  Lee"),
+    ("Ann Lee", "Ann.Lee"),
     ("Basic", "Twin"),
     ("123", "124"),
     ("tire", "tires"),

@@ -25,3 +25,11 @@ grep ': club pays ' out | cut -d: -f1 | LC_ALL=C sort | cmp - given
 # One member's statements are the same ones, in the same order.
 "$PROGRAM" tows rates --member bob > just_bob
 awk 'BEGIN { RS = "" } /, Bob owes / { printf "%s%s\n", count++ ? "\n" : "", $0 }' out | cmp - just_bob
+
+# The same tows under other ids are all refused, each with its own billed row.
+sed '2,$s/^/0/' tows > renumbered
+code=0
+"$PROGRAM" renumbered rates tows > out 2> err || code=$?
+test "$code" = 1
+test ! -s out
+test "$(grep -c '^towcover: renumbered:\([0-9]*\): .* same tow .* at tows:\1: ' err)" = 200000
