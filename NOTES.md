@@ -34,7 +34,8 @@ These hold across the callouts file and all the billed files.
 15. A name that has no tow in any file is refused, so it never looks like a member who owes nothing.
 16. No new callout is billed if only its id sets it apart from another tow, or if its vehicle is a
     listed placeholder.
-17. A billed file that was accepted before rule 16 is still accepted.
+17. A billed file that has been accepted stays accepted, given the same rates and billed files. Rule
+    16 refuses neither its rows nor their copies.
 18. Leaving out a time's `:00` seconds never changes a bill.
 
 ## Other rules

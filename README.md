@@ -170,10 +170,11 @@ record is found and reported on its line, and that every kind of line break in a
 That no amount is negative is checked on every run.
 
 **Billed files.** It's proved, for the callouts that were read, that:
-- The files are accepted together just when none has a bad record of its own, all the rows that
-  share an id are copies, and no new callout has a listed placeholder or differs from another row
-  only in its id. That the list is the one above is only tested. There's one more condition: a
-  callouts file in which a heading was found to be a time needs callouts, which are all billed.
+- No new callout is billed if it differs from another row only in its id, or if its vehicle is on the
+  program's list of placeholders. That this list is the one above is only tested.
+- The files are accepted together just when no new callout is like that, no file has a bad record of
+  its own, all the rows that share an id are copies, and the callouts file's header isn't refused for
+  a heading that's a time without seconds (see NOTES.md). Finding such a heading is only tested.
 - Every tow in a billed file is ruled on once, however many copies it has.
 - Each new callout gets one statement, and no billed tow gets another. A billed tow gets one
   correction if the new tows change its shares, and otherwise nothing.
@@ -207,9 +208,9 @@ changes no byte of the output.
 
 The other lines, which give the tow, the allowance and the miles that each side pays for, are only
 tested. So are the way that times are written, that no name adds a line to a statement, the error
-messages and which code each failure exits with. Three tests compare the command's whole output with
+messages and which code each failure exits with. Four tests compare the command's whole output with
 that of a separate, simple version, with and without billed files and `--member`, on random rates,
 tows, spellings and time zones.
 
-A million callouts took about 3 seconds and 800 MB. A day's run took 0.3 seconds after a year of
+A million callouts took about 4 seconds and 800 MB. A day's run took 0.3 seconds after a year of
 daily files with 73,000 tows, and 4 seconds and 1 GB after a million billed tows.
