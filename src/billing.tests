@@ -1,13 +1,6 @@
-import ./incidents { Breakdown, Plan }
+import ./incidents { Plan }
 import ./pricing { Hundredths, Miles }
-
-const rates = Rates { hookup_fee: 65, per_mile: 4.50 }
-
-fn tow(id: Str, after: Duration, miles: Miles) -> Callout {
-  plan = Plan { name: "Basic", allowance: 5 }
-  breakdown = Breakdown { vehicle: "V1", fault: "belt" }
-  Callout { time: Moment.epoch() + after, id, member: "Ann", plan, breakdown, miles }
-}
+import ./samples { rates, tow }
 
 // Gives each entry's id, and what its member owed and now owes.
 fn outcome(billed: [Callout], new: [Callout], at_rates: Rates = rates) -> List<Text> {

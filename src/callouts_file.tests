@@ -1,11 +1,12 @@
 import random
-import ./incidents { Plan }
 import ./input { BadFile }
+import ./messages { with_line }
 import ./rates_file { read_club }
+import ./samples { basic, columns, rates_text }
 import ./spellings { line_ends, respell_fault, respell_plate }
 
-const columns = "id,member,plan,vehicle,fault,time,miles"
-const rates = "hookup fee = 65\nrate per mile = 4.50\nplan Basic = 5\nplan Plus = 100\n"
+// A good row, without its id.
+const tow_cells = "Ann,Basic,V1,belt,2027-01-04T09:30:00Z,3"
 
 const open_quote = "a quote isn't closed, so the rest wasn't checked: each row has to be one line"
 
@@ -13,13 +14,13 @@ const odd_line_end = "a cell has a line break, so the rest wasn't checked: "
   + "each row has to be one line, and lines should end with LF or CR LF"
 
 fn read_all(text: Str) -> List<Callout> {
-  contents = read_callouts(text, read_club(rates))
+  contents = read_callouts(text, read_club(rates_text))
   if not contents.problems.is_empty() { fail BadFile { problems: contents.problems } }
   contents.records.map(record => record.callout)
 }
 
 fn problems(text: Str) -> List<Text> {
-  _ = read_all(text) catch e { return e.problems.map(p => "{p.line else 0}: {p.message}") }
+  _ = read_all(text) catch e { return e.problems.map(with_line) }
   []
 }
 
@@ -31,7 +32,7 @@ test "columns are found by name in a spreadsheet's export" {
       time: Moment.epoch() + 6h,
       id: "C1",
       member: "Lee, Ann",
-      plan: Plan { name: "Basic", allowance: 5 },
+      plan: basic,
       breakdown: Breakdown { vehicle: "ABC123", fault: "flat tire" },
       miles: 12.5,
     },
@@ -93,12 +94,12 @@ test "punctuation still counts in an id, a plan and a heading" {
 
 fn quoted(cell: Str) -> Text { `"` + cell.replace(`"`, `""`) + `"` }
 
-fn file_with(vehicle: Str, fault: Str) -> Text {
+fn csv_with_breakdown(vehicle: Str, fault: Str) -> Text {
   "{columns}\nC1,Ann,Basic,{quoted(vehicle)},{quoted(fault)},2027-01-04T09:30:00Z,3"
 }
 
 fn breakdown_of(vehicle: Str, fault: Str) -> Breakdown {
-  read_all(file_with(vehicle, fault))[0].breakdown
+  read_all(csv_with_breakdown(vehicle, fault))[0].breakdown
 }
 
 // Each is in the form that's compared, so two different strings of them are two different names.
@@ -121,7 +122,8 @@ fn check_spellings(vehicle: Str, fault: Str, edit rng: random.Rng) {
     spelled = (respell_plate(vehicle, edit rng), respell_fault(fault, edit rng))
     if is_only_signs(vehicle) or is_only_signs(fault) {
       column = if is_only_signs(vehicle) { "vehicle" } else { "fault" }
-      expect problems(file_with(spelled.0, spelled.1)) == ["2: {column} has no letter or digit"]
+      expect problems(csv_with_breakdown(spelled.0, spelled.1))
+        == ["2: {column} has no letter or digit"]
     } else {
       expect breakdown_of(spelled.0, spelled.1) == Breakdown { vehicle, fault }
     }
@@ -208,7 +210,7 @@ test "a cost that's too large to count is refused, whatever the limit" {
   miles = "90000000000000000"
   text = "{columns}\nC1,Ann,Basic,V1,belt,2027-01-04T09:30:00Z,{miles}"
   message = "the cost of {miles}.00 miles is too large to count"
-  expect read_callouts(text, read_club("{rates}longest tow = {miles}"))
+  expect read_callouts(text, read_club("{rates_text}longest tow = {miles}"))
     == Contents { records: [], problems: [Problem { line: 2, message }] }
 }
 
@@ -228,8 +230,6 @@ fn with_note(row: Str, note: Str, at: Int) -> Text {
   cells.insert(at, note)
   cells.join(",")
 }
-
-const tow_cells = "Ann,Basic,V1,belt,2027-01-04T09:30:00Z,3"
 
 test "stray quotes in an ignored column can't swallow a callout" {
   at = each(0..=7)
@@ -363,7 +363,7 @@ fn write_rows(rows: [Row], seed: u32) -> Written {
       time: Moment.epoch() + 1h * rng.below(2),
       id: ["C", "#", "id"][rng.below(3)] + "{n}",
       member: ["Ann", `Lee, "Bo"`][rng.below(2)],
-      plan: Plan { name: "Basic", allowance: 5 },
+      plan: basic,
       breakdown: Breakdown { vehicle: "V1", fault: "belt" },
       miles: Hundredths.units(725 * rng.below(2)),
     }
@@ -423,7 +423,7 @@ test "the lines that are reported are those of the bad rows" (rows: List<Row>, s
 
 test "the good records keep their lines, even among bad ones" (rows: List<Row>, seed: u32) {
   file = write_rows(rows, seed)
-  records = read_callouts(file.text, read_club(rates)).records
+  records = read_callouts(file.text, read_club(rates_text)).records
   expect records.map(record => record.callout) == file.callouts
   expect records.map(record => record.line) == file.good_lines
 }
@@ -515,7 +515,7 @@ test "a line break of any kind, in any cell, is refused on the line where its ro
   }
 }
 
-fn file_at(towed_at: Str) -> Text { "{columns}\nC1,Ann,Basic,V1,belt,{towed_at},3" }
+fn csv_with_time(towed_at: Str) -> Text { "{columns}\nC1,Ann,Basic,V1,belt,{towed_at},3" }
 
 // A few of the days, hours and minutes are out of range, and then both forms have to be refused.
 test "leaving out :00 seconds changes nothing, in any form of time" (seed: u32) {
@@ -526,8 +526,8 @@ test "leaving out :00 seconds changes nothing, in any form of time" (seed: u32) 
   for separator in ["T", "t", " "] {
     for offset in ["Z", "z", "-05:00", "+05:30", "-00:00", "+0530", "-0500", "+14", "-05"] {
       start = "{date}{separator}{clock}"
-      expected = read_all(file_at("{start}:00{offset}")) catch _ { [] }
-      expect (read_all(file_at("{start}{offset}")) catch _ { [] }) == expected
+      expected = read_all(csv_with_time("{start}:00{offset}")) catch _ { [] }
+      expect (read_all(csv_with_time("{start}{offset}")) catch _ { [] }) == expected
     }
   }
 }
@@ -535,10 +535,10 @@ test "leaving out :00 seconds changes nothing, in any form of time" (seed: u32) 
 test "a time still needs its minutes and an offset, and a fraction needs its seconds" {
   ending =
     each("09:30", "09Z", "09-05:00", "09+05Z", "09:3Z", "09:30:Z", "09:30.5Z", "09:30 Z", "09:3é")
-  expect refused_lines(file_at("2027-01-04T{ending}")) == [2]
+  expect refused_lines(csv_with_time("2027-01-04T{ending}")) == [2]
 }
 
-fn file_with_marks(column: Column, marks: Str) -> Text {
+fn csv_with_marks(column: Column, marks: Str) -> Text {
   var cells = "C1,{tow_cells.replace(",3", ",35")}".split(',').map(cell => Text(cell))
   cells[Int(column)].insert(1, marks)
   "{columns}\n{cells.join(",")}"
@@ -554,7 +554,7 @@ test "in every column, a refusal gives the code of the cell's first control char
   column = each(Column.all)
   for c in chars_with("Control") + chars_with("Bidi_Control") {
     if line_ends.has("{c}") { continue }
-    [message] = problems(file_with_marks(column, "{c}\u{200f}")) else panic("one row is bad")
+    [message] = problems(csv_with_marks(column, "{c}\u{200f}")) else panic("one row is bad")
     expect message.starts_with("2: {column.name} has ") and ends_with_code(message, c)
   }
 }
@@ -562,7 +562,7 @@ test "in every column, a refusal gives the code of the cell's first control char
 test "a time or miles that's refused for any invisible character gives its code too" {
   column = each(Column.time, Column.miles)
   for c in chars_with("Default_Ignorable_Code_Point") {
-    [message] = problems(file_with_marks(column, "{c}")) else panic("one row is bad")
+    [message] = problems(csv_with_marks(column, "{c}")) else panic("one row is bad")
     expect message.starts_with("2: {column.name} ") and ends_with_code(message, c)
   }
 }

@@ -1,19 +1,5 @@
 import random
-
-const rates = Rates { hookup_fee: 65, per_mile: 4.50 }
-const basic = Plan { name: "basic", allowance: 5 }
-const plus = Plan { name: "plus", allowance: 100 }
-
-fn tow(
-  id: Str,
-  after: Duration,
-  miles: Miles,
-  vehicle: Str = "V1",
-  fault: Str = "belt",
-) -> Callout {
-  breakdown = Breakdown { vehicle, fault }
-  Callout { time: Moment.epoch() + after, id, member: "Ann", plan: basic, breakdown, miles }
-}
+import ./samples { basic, plus, rates, tow }
 
 // Gives each callout's id, its incident's first tow and its covered miles.
 fn outcome(callouts: [Callout]) -> Text {

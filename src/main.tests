@@ -2,11 +2,10 @@
 import random
 import unicode
 import server/scenarios { CommandResult, run_command, start_command, write_file }
+import ./messages { placeholder, same_tow }
 import ./model { Plan, Prices, Tow, two_places }
+import ./samples { columns, csv_of, rates_text }
 import ./spellings { respell_fault, respell_member, respell_name, respell_plate }
-
-const rates = "hookup fee = 65\nrate per mile = 4.50\nplan Basic = 5\nplan Plus = 100\n"
-const columns = "id,member,plan,vehicle,fault,time,miles"
 
 // The clocks go back on 7 November, so C2 is exactly 48 hours after C1, and C3 a second more.
 const rows: List<Text> = [
@@ -18,10 +17,13 @@ const rows: List<Text> = [
   "C6,Cy,Plus,XYZ9,battery,2027-11-07T12:00:00Z,50",
 ]
 
-fn csv_of(lines: [Text]) -> Text { "{columns}\n{lines.join("\n")}\n" }
-
 fn with_tool(scene: fn()) {
-  scenarios.run(main, autostart: false, files: [("rates", rates), ("tows", csv_of(rows))], scene)
+  scenarios.run(
+    main,
+    autostart: false,
+    files: [("rates", rates_text), ("tows", csv_of(rows))],
+    scene,
+  )
 }
 
 fn first_lines(stdout: Str) -> List<Text> {
@@ -212,7 +214,7 @@ test "a tow of exactly the longest is billed, and its incident may go further" w
     """
   with_tool(() => {
     write_file("tows", tows)
-    write_file("rates", "{rates}longest tow = 1200\n")
+    write_file("rates", "{rates_text}longest tow = 1200\n")
     expect run_command("tows rates") == CommandResult { stdout }
   })
 }
@@ -226,7 +228,7 @@ test "a tow that's longer than the longest stops the run" with scenarios {
   ])
   with_tool(() => {
     write_file("tows", tows)
-    write_file("rates", rates + setting)
+    write_file("rates", rates_text + setting)
     stderr = "towcover: tows:3: miles \"{miles}\" is too large: the longest tow is {limit} miles\n"
       + "towcover: nothing was billed: mend 1 problem and run again\n"
     expect run_command("tows rates") == CommandResult { exit_code: 1, stderr }
@@ -244,7 +246,7 @@ test "a bad first tow stops its repeat from being billed" with scenarios {
 
 test "bad rates stop the run" with scenarios {
   with_tool(() => {
-    write_file("bad", rates.replace("hookup fee", "hookup"))
+    write_file("bad", rates_text.replace("hookup fee", "hookup"))
     stderr =
       "towcover: bad:1: \"hookup\" isn't hookup fee, rate per mile, longest tow or plan NAME\n"
         + "towcover: bad: hookup fee isn't set\n"
@@ -293,7 +295,7 @@ test "a damaged file is billed in full or refused, and never both" (
   new_byte: u8?,
 ) with scenarios {
   with_tool(() => {
-    bytes = damaged(if in_rates { rates } else { csv_of(rows) }, position, new_byte)
+    bytes = damaged(if in_rates { rates_text } else { csv_of(rows) }, position, new_byte)
     write_file(if in_rates { "rates" } else { "tows" }, bytes)
     result = run_command("tows rates")
     if result.exit_code == 0 {
@@ -309,7 +311,7 @@ test "a damaged file is billed in full or refused, and never both" (
 
 // A drawn byte is seldom one of those that could join, split or hide a row.
 test "no damage to the file's structure loses a row" {
-  club = rates_file.read_club(rates)
+  club = rates_file.read_club(rates_text)
   new_byte = each(u8('\n'), '\r', ',', '"', ' ', '#')
   for position in 0..csv_of(rows).size {
     text = damaged(csv_of(rows), u16(position), new_byte).utf8_lossy()
@@ -535,7 +537,7 @@ test "sending a billed file again charges nobody" with scenarios {
 
 test "a total that's too large to count stops just a run that would print it" with scenarios {
   with_tool(() => {
-    write_file("rates", rates.replace("65", "50000000000000000"))
+    write_file("rates", rates_text.replace("65", "50000000000000000"))
     write_file("tows", csv_of([ann_first, ann_repeat]))
     write_file("empty", columns)
     stderr = "towcover: nothing was billed: the total is too large to count\n"
@@ -769,7 +771,7 @@ test "another member's tow still uses up the allowance, and causes a correction"
 
 test "only the member's own total has to be small enough to count" with scenarios {
   with_four_members(() => {
-    write_file("rates", rates.replace("65", "50000000000000000"))
+    write_file("rates", rates_text.replace("65", "50000000000000000"))
     write_file("empty", columns)
     expect run_command(`tows rates empty --member "Di Shaw"`).exit_code == 0
     stderr = "towcover: nothing was billed: the total is too large to count\n"
@@ -844,10 +846,6 @@ fn refused(problems: [Text]) -> CommandResult {
   CommandResult { exit_code: 1, stderr: lines.map(line => "towcover: {line}\n").join("") }
 }
 
-fn same_tow(place: Str, id: Str, other_id: Str, other_place: Str) -> Text {
-  "{place}: id \"{id}\" is the same tow as \"{other_id}\" at {other_place}: only the id differs"
-}
-
 test "a billed tow isn't billed again under another id" with scenarios {
   with_tool(() => {
     write_file("tows", csv_of([
@@ -901,10 +899,6 @@ test "a run is refused for just the new rows that the model finds bad" (seed: u3
     expect run_command("billed rates billed")
       == CommandResult { stdout: model.output_after(billed, billed, prices) }
   })
-}
-
-fn placeholder(place: Str, vehicle: Str) -> Text {
-  "{place}: vehicle \"{vehicle}\" is a placeholder: give the plate or the VIN"
 }
 
 test "a placeholder doesn't join two strangers' tows" with scenarios {

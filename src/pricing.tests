@@ -1,4 +1,4 @@
-const rates = Rates { hookup_fee: 65, per_mile: 4.50 }
+import ./samples { rates }
 
 test "the member pays for the miles that aren't covered" {
   expect rates.split(12, 5) == Shares { cost: 119, club: 87.50, member: 31.50 }

@@ -1,8 +1,9 @@
 import random
+import ./messages { with_line }
 import ./spellings { line_ends, respell_name }
 
 fn problems(text: Str) -> List<Text> {
-  _ = read_club(text) catch e { return e.problems.map(p => "{p.line else 0}: {p.message}") }
+  _ = read_club(text) catch e { return e.problems.map(with_line) }
   []
 }
 

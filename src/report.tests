@@ -1,21 +1,8 @@
-import ./incidents { Breakdown, Plan, adjudicate }
-import ./pricing { Miles }
-
-const rates = Rates { hookup_fee: 65, per_mile: 4.50 }
-const basic = Plan { name: "Basic", allowance: 5 }
-
-fn tow(id: Str, after: Duration, miles: Miles) -> Callout {
-  breakdown = Breakdown { vehicle: "V1", fault: "belt" }
-  Callout { time: Moment.epoch() + after, id, member: "Ann", plan: basic, breakdown, miles }
-}
+import ./incidents { adjudicate }
+import ./samples { plus, rates, tow }
 
 test "a first tow, its repeat and a later incident each give their reasons" {
-  repeat = Callout {
-    ..tow("b", 40h, 10.25),
-    member: "Bob",
-    plan: Plan { name: "Plus", allowance: 100 },
-  }
-
+  repeat = Callout { ..tow("b", 40h, 10.25), member: "Bob", plan: plus }
   rulings = adjudicate([tow("a", 0h, 4), repeat, tow("c", 50h, 20)], rates)
   expect statement(rulings, 0, rates).lines() == [
     "a: club pays $83.00, Ann owes $0.00, of $83.00",
@@ -45,7 +32,7 @@ test "a first tow, its repeat and a later incident each give their reasons" {
 }
 
 test "a new incident's reason names the last one with its own vehicle and fault" {
-  tire = Callout { ..tow("tire", 99h, 1), breakdown: Breakdown { vehicle: "V1", fault: "tire" } }
+  tire = tow("tire", 99h, 1, fault: "tire")
   rulings = adjudicate([tow("a", 0h, 1), tow("b", 50h, 1), tire, tow("c", 100h, 1)], rates)
   expect incident_reason(rulings, 2)
     == "New incident: no earlier tow of this vehicle for this fault."

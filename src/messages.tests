@@ -1,0 +1,18 @@
+// The refusals that several files of tests expect. They're written out here, and not taken from the
+// program, so that a change to its words fails a test. A place is a file and a line, as in "sat:2".
+import ./input { Problem }
+
+pub fn already_billed(place: Str, id: Str, billed_place: Str) -> Text {
+  "{place}: id \"{id}\" is already billed at {billed_place}, and this row isn't a copy of that one"
+}
+
+pub fn same_tow(place: Str, id: Str, first_id: Str, first_place: Str) -> Text {
+  "{place}: id \"{id}\" is the same tow as \"{first_id}\" at {first_place}: only the id differs"
+}
+
+pub fn placeholder(place: Str, vehicle: Str) -> Text {
+  "{place}: vehicle \"{vehicle}\" is a placeholder: give the plate or the VIN"
+}
+
+// A problem with the whole file is given line 0.
+pub fn with_line(problem: Problem) -> Text { "{problem.line else 0}: {problem.message}" }
