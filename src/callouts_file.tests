@@ -8,21 +8,17 @@ import ./spellings { line_ends, respell_fault, respell_plate }
 // A good row, without its id.
 const tow_cells = "Ann,Basic,V1,belt,2027-01-04T09:30:00Z,3"
 
-const open_quote = "a quote isn't closed, so the rest wasn't checked: each row has to be one line"
+const time_advice = "should be a real time with an offset, such as 2027-01-04T09:30:00-05:00"
 
-const odd_line_end = "a cell has a line break, so the rest wasn't checked: "
-  + "each row has to be one line, and lines should end with LF or CR LF"
+fn contents_of(text: Str) -> Contents { read_callouts(text, read_club(rates_text)) }
 
 fn read_all(text: Str) -> List<Callout> {
-  contents = read_callouts(text, read_club(rates_text))
+  contents = contents_of(text)
   if not contents.problems.is_empty() { fail BadFile { problems: contents.problems } }
   contents.records.map(record => record.callout)
 }
 
-fn problems(text: Str) -> List<Text> {
-  _ = read_all(text) catch e { return e.problems.map(with_line) }
-  []
-}
+fn problems(text: Str) -> List<Text> { contents_of(text).problems.map(with_line) }
 
 test "columns are found by name in a spreadsheet's export" {
   text = "\u{feff}Miles,Time,Note,Fault,Vehicle,Plan,Member, ID\r\n,,,,,,,\r\n"
@@ -158,10 +154,6 @@ test "a header is required, and callouts aren't" {
     == ["1: the header lacks plan, repeats miles"]
 }
 
-test "a file whose lines end in NEL isn't taken for a header alone" {
-  expect problems("{columns},note\u{85}C1,{tow_cells},late\u{85}") == ["1: {odd_line_end}"]
-}
-
 test "every bad record is reported with its line" {
   text = """
     {columns}
@@ -182,7 +174,6 @@ test "every bad record is reported with its line" {
     l,"Ann,Basic,V1,belt,2027-01-04T09:30:00Z,3
     m,Ann
     """
-  advice = "should be a real time with an offset, such as 2027-01-04T09:30:00-05:00"
   expect problems(text) == [
     `2: miles "-3" should be a number such as 12.50, with no sign`,
     `3: id "a" is already used on line 2`,
@@ -190,8 +181,8 @@ test "every bad record is reported with its line" {
     "6: member is blank",
     "7: vehicle has no letter or digit",
     "8: fault is blank",
-    "9: time \"2027-01-04T09:30:00\" {advice}",
-    "10: time \"2027-02-29T09:30:00Z\" {advice}",
+    "9: time \"2027-01-04T09:30:00\" {time_advice}",
+    "10: time \"2027-02-29T09:30:00Z\" {time_advice}",
     "11: member has a line break or a control character: U+0009",
     "12: expected 7 cells, but found 8",
     "13: expected 7 cells, but found 2",
@@ -215,7 +206,8 @@ test "a cost that's too large to count is refused, whatever the limit" {
 }
 
 test "an invisible character doesn't make an id new" {
-  expect refused_lines("{columns}\nC1,{tow_cells}\n\u{feff}C1,{tow_cells}") == [3]
+  expect problems("{columns}\nC1,{tow_cells}\n\u{feff}C1,{tow_cells}")
+    == ["3: id \"\u{feff}C1\" is already used on line 2"]
 }
 
 // The claim that ids differ relies on `id_key`.
@@ -223,82 +215,6 @@ test "an id's key ignores what can't be seen, and keeps the rest" {
   for c in chars_with("Default_Ignorable_Code_Point") {
     expect id_key("{c}E{c}\u{301}\u{a0}x-01{c}") == "É x-01"
   }
-}
-
-fn with_note(row: Str, note: Str, at: Int) -> Text {
-  var cells = row.split(',').map(cell => Text(cell))
-  cells.insert(at, note)
-  cells.join(",")
-}
-
-test "stray quotes in an ignored column can't swallow a callout" {
-  at = each(0..=7)
-  (opens, closes) = each((1, 2), (1, 3), (2, 3))
-  lines = List.filled_by(4, n => {
-    row = if n == 0 { Text(columns) } else { "C{n},{tow_cells}" }
-    with_note(row, if n == opens or n == closes { `"` } else { "note" }, at)
-  })
-
-  expect problems(lines.join(each("\n", "\r\n"))) == ["{opens + 1}: {open_quote}"]
-}
-
-test "nor can one that opens in the header" {
-  expect problems("{columns},\"note\nC1,{tow_cells},\"") == ["1: {open_quote}"]
-}
-
-test "stray quotes can't swallow a first tow whose time has no offset" {
-  text = """
-    note,{columns}
-    ",C1,Ann,Basic,V1,belt,2027-01-04T08:00:00,5
-    ",C2,{tow_cells}
-    """
-  expect problems(text) == ["2: {open_quote}"]
-}
-
-test "stray quotes can't swallow a callout whose plan and time are both bad" {
-  text = """
-    {columns},notes
-    C1,Bob,Plus,XYZ 789,brakes,2027-01-02T08:00:00Z,2,"see below
-    C2,Ann,Basci,ABC 123,battery,2027-01-02 09:00,5,rim 17"
-    C3,Ann,Basic,ABC 123,battery,2027-01-02T15:00:00Z,5,
-    """
-  expect problems(text) == ["2: {open_quote}"]
-}
-
-test "ditto marks can't swallow a callout after a lone CR" {
-  text = """
-    {columns},notes
-    C1,Bob,Plus,XYZ 789,brakes,2027-01-02T08:00:00Z,2,"\rC2,Ann,Basic,ABC 123,battery,2027-01-02T09:00:00Z,5,"
-    C3,Ann,Basic,ABC 123,battery,2027-01-02T15:00:00Z,5,
-    """
-  expect problems(text) == ["2: {odd_line_end}"]
-}
-
-test "a ditto mark that a spreadsheet has quoted isn't a fault" {
-  ditto = tow_cells.replace("belt", `""""`)
-  expect problems("{columns}\nC1,{tow_cells}\nC2,{ditto}") == ["3: fault has no letter or digit"]
-}
-
-test "a note may have commas, quotes or a time, but not even an honest line break" {
-  note = each(
-    "a,b,c,d\ne,f,g,h,i",
-    "called at\n2027-01-04T09:00:00Z",
-    "as,C0,\n{tow_cells}",
-    "plan:\nBasic",
-    "\nlate, cold\n",
-    "Joe's, 1 Elm St, Troy, NY\nThanks,",
-    "keys in\nglovebox",
-    "rim 17\"\",\nbent",
-  )
-  above = "{columns},note\nC1,{tow_cells},"
-  expect read_all("{above}\"{note.replace("\n", "")}\"").size == 1
-  expect problems("{above}\"{note}\"") == ["2: {open_quote}"]
-}
-
-test "broken quoting within a line is reported, after the bad records above it" {
-  (note, kind) = each((`rim 17"`, csv.ErrorKind.bare_quote), (`"a"b`, :text_after_quote))
-  expect problems("{columns},note\nC1\n\nC2,{tow_cells},{note}\nC3")
-    == ["2: expected 8 cells, but found 1", "4: {kind.message()}, so the rest wasn't checked"]
 }
 
 type Flaw =
@@ -399,9 +315,8 @@ fn write_rows(rows: [Row], seed: u32) -> Written {
   file
 }
 
-fn refused_lines(text: Str) -> List<Int> {
-  _ = read_all(text) catch e { return e.problems.map(problem => problem.line else 0) }
-  []
+fn check_bad_lines(file: Written) {
+  expect contents_of(file.text).problems.map(problem => problem.line else 0) == file.bad_lines
 }
 
 test "a file of good rows is accepted, however it's laid out" (blanks: List<Bool>, seed: u32) {
@@ -413,53 +328,24 @@ test "one bad row refuses the file, wherever it is" (flaw: Flaw, seed: u32) {
   var rows = List.filled(3, Row.good)
   rows[each(0..3)] = :flawed(flaw)
   file = write_rows(rows, seed)
-  expect file.bad_lines.size == 1 and refused_lines(file.text) == file.bad_lines
+  expect file.bad_lines.size == 1
+  check_bad_lines(file)
 }
 
 test "the lines that are reported are those of the bad rows" (rows: List<Row>, seed: u32) {
-  file = write_rows(rows, seed)
-  expect refused_lines(file.text) == file.bad_lines
+  check_bad_lines(write_rows(rows, seed))
 }
 
 test "the good records keep their lines, even among bad ones" (rows: List<Row>, seed: u32) {
   file = write_rows(rows, seed)
-  records = read_callouts(file.text, read_club(rates_text)).records
+  records = contents_of(file.text).records
   expect records.map(record => record.callout) == file.callouts
   expect records.map(record => record.line) == file.good_lines
 }
 
-// A row with these flaws, and a note that's written as it is, with no quoting.
-fn noted_row(id: Str, flaws: [Flaw], note: Str, at: Int) -> Text {
-  var cells = "{id},{tow_cells}".split(',').map(cell => Text(cell))
-  var order = List.filled_by(cells.size, n => Int(n))
-  for flaw in flaws { add_flaw(edit cells, edit order, flaw) }
-  with_note(order.map(n => cells[n]).join(","), note, min(at, order.size))
-}
-
-test "ditto marks never join two rows, however bad both are" (above: [Flaw; 3], below: [Flaw; 3]) {
-  for at in 0..=7 {
-    for count in 0..=3 {
-      lines = [
-        with_note(columns, "note", at),
-        noted_row("C1", above[..count], `"`, at),
-        noted_row("C2", below[..count], `"`, at),
-      ]
-      expect refused_lines(lines.join("\n")) == [2] and refused_lines(lines.join("\r\n")) == [2]
-    }
-  }
-}
-
-test "nor do quotes among a note's words, whatever one flaw either row has" (flaw: Flaw) {
-  for at in 0..=7 {
-    for count in 0..=1 {
-      lines = [
-        with_note(columns, "note", at),
-        noted_row("C1", [flaw][..count], `"it just died`, at),
-        noted_row("C2", [flaw][count..], `rim is 17"`, at),
-      ]
-      expect refused_lines(lines.join("\n")) == [2]
-    }
-  }
+test "a ditto mark that a spreadsheet has quoted isn't a fault" {
+  ditto = tow_cells.replace("belt", `""""`)
+  expect problems("{columns}\nC1,{tow_cells}\nC2,{ditto}") == ["3: fault has no letter or digit"]
 }
 
 test "no cell of signs alone names a member, a vehicle or a fault" {
@@ -472,47 +358,12 @@ test "no cell of signs alone names a member, a vehicle or a fault" {
     text.add("\nC{n},{tow_cells.replace(name, "\"{cell}\"")}")
   }
 
-  expect refused_lines(text).size == signs.size
+  expect problems(text).size == signs.size
 }
 
 test "one letter or digit, in any script, is name enough" {
   cells = tow_cells.replace(each("Ann", "V1", "belt"), each("x", "#7", "(ж)", "京", "٣"))
   expect read_all("{columns}\nC1,{cells}").size == 1
-}
-
-test "however its lines end, or even if they don't, a file is read whole or refused" {
-  ends = line_ends + [" ", ""]
-  at = each(0..=7)
-  lines = [Text(columns), "C1,{tow_cells}", "C2,{tow_cells}"].map(row => with_note(row, "note", at))
-  for first in ends {
-    for second in ends {
-      callouts = read_all("{lines[0]}{first}{lines[1]}{second}{lines[2]}") catch _ { continue }
-      expect callouts.size == 2
-    }
-  }
-}
-
-// The break is at the start of a cell, inside it or at its end, in the header, a callout or a row
-// that's otherwise blank.
-test "a line break of any kind, in any cell, is refused on the line where its row starts" {
-  line_end = each(line_ends)
-  message = if line_end.ends_with("\n") { open_quote } else { odd_line_end }
-  rows: List<Text> = ["{columns},note", "C1,{tow_cells},late", ",,,,,,,", "C2,{tow_cells},"]
-  for n, row in rows {
-    cells = row.split(',').map(cell => Text(cell))
-    for at, cell in cells {
-      for cut in 0..=cell.size {
-        var broken = copy cells, lines = copy rows
-        broken[at] = "\"{cell[..cut]}{line_end}{cell[cut..]}\""
-        lines[n] = broken.join(",")
-        expect problems(lines.join("\n")) == ["{n + 1}: {message}"]
-
-        // Without its quotes, an LF just ends the row.
-        if line_end.ends_with("\n") { continue }
-        expect problems(lines.join("\r\n").replace(`"`, "")) == ["{n + 1}: {message}"]
-      }
-    }
-  }
 }
 
 fn csv_with_time(towed_at: Str) -> Text { "{columns}\nC1,Ann,Basic,V1,belt,{towed_at},3" }
@@ -535,7 +386,8 @@ test "leaving out :00 seconds changes nothing, in any form of time" (seed: u32) 
 test "a time still needs its minutes and an offset, and a fraction needs its seconds" {
   ending =
     each("09:30", "09Z", "09-05:00", "09+05Z", "09:3Z", "09:30:Z", "09:30.5Z", "09:30 Z", "09:3é")
-  expect refused_lines(csv_with_time("2027-01-04T{ending}")) == [2]
+  towed_at = "2027-01-04T{ending}"
+  expect problems(csv_with_time(towed_at)) == ["2: time \"{towed_at}\" {time_advice}"]
 }
 
 fn csv_with_marks(column: Column, marks: Str) -> Text {
@@ -564,5 +416,152 @@ test "a time or miles that's refused for any invisible character gives its code 
   for c in chars_with("Default_Ignorable_Code_Point") {
     [message] = problems(csv_with_marks(column, "{c}")) else panic("one row is bad")
     expect message.starts_with("2: {column.name} ") and ends_with_code(message, c)
+  }
+}
+
+// The rest of this file checks one rule: each row is one line. A quote that's left open, or a line
+// break in a cell, refuses the file on that line. Nothing below it is read, so no row can hide
+// there.
+
+const open_quote = "a quote isn't closed, so the rest wasn't checked: each row has to be one line"
+
+const odd_line_end = "a cell has a line break, so the rest wasn't checked: "
+  + "each row has to be one line, and lines should end with LF or CR LF"
+
+fn with_note(row: Str, note: Str, at: Int) -> Text {
+  var cells = row.split(',').map(cell => Text(cell))
+  cells.insert(at, note)
+  cells.join(",")
+}
+
+test "an open quote is refused on its own line, in any column of any row" {
+  at = each(0..=7)
+  (opens, closes) = each((1, 2), (1, 3), (2, 3))
+  lines = List.filled_by(4, n => {
+    row = if n == 0 { Text(columns) } else { "C{n},{tow_cells}" }
+    with_note(row, if n == opens or n == closes { `"` } else { "note" }, at)
+  })
+
+  expect problems(lines.join(each("\n", "\r\n"))) == ["{opens + 1}: {open_quote}"]
+}
+
+test "an open quote is refused on its own line, in the header too" {
+  expect problems("{columns},\"note\nC1,{tow_cells},\"") == ["1: {open_quote}"]
+}
+
+test "an open quote is refused on its own line, whatever the cells around it hold" {
+  in_first_column = """
+    note,{columns}
+    ",C1,Ann,Basic,V1,belt,2027-01-04T08:00:00,5
+    ",C2,{tow_cells}
+    """
+  in_last_column = """
+    {columns},notes
+    C1,Bob,Plus,XYZ 789,brakes,2027-01-02T08:00:00Z,2,"see below
+    C2,Ann,Basci,ABC 123,battery,2027-01-02 09:00,5,rim 17"
+    C3,Ann,Basic,ABC 123,battery,2027-01-02T15:00:00Z,5,
+    """
+  expect problems(each(in_first_column, in_last_column)) == ["2: {open_quote}"]
+}
+
+// A row with these flaws, and a note that's written as it is, with no quoting.
+fn noted_row(id: Str, flaws: [Flaw], note: Str, at: Int) -> Text {
+  var cells = "{id},{tow_cells}".split(',').map(cell => Text(cell))
+  var order = List.filled_by(cells.size, n => Int(n))
+  for flaw in flaws { add_flaw(edit cells, edit order, flaw) }
+  with_note(order.map(n => cells[n]).join(","), note, min(at, order.size))
+}
+
+// Puts the two notes in each column in turn, in two rows that have these flaws.
+fn check_open_quote(note: Str, flaws: [Flaw], next_note: Str, next_flaws: [Flaw]) {
+  for at in 0..=7 {
+    lines = [
+      with_note(columns, "note", at),
+      noted_row("C1", flaws, note, at),
+      noted_row("C2", next_flaws, next_note, at),
+    ]
+    for line_end in ["\n", "\r\n"] { expect problems(lines.join(line_end)) == ["2: {open_quote}"] }
+  }
+}
+
+test "an open quote is refused on its own line, as a ditto mark in rows with any flaws" (
+  above: [Flaw; 3],
+  below: [Flaw; 3],
+) {
+  for count in 0..=3 { check_open_quote(`"`, above[..count], `"`, below[..count]) }
+}
+
+test "an open quote is refused on its own line, among words in rows with any flaw" (flaw: Flaw) {
+  check_open_quote(`"it just died`, [flaw], `rim is 17"`, [])
+  check_open_quote(`"it just died`, [], `rim is 17"`, [flaw])
+}
+
+test "a note may have commas, quotes or a time, but not even an honest line break" {
+  note = each(
+    "a,b,c,d\ne,f,g,h,i",
+    "called at\n2027-01-04T09:00:00Z",
+    "as,C0,\n{tow_cells}",
+    "plan:\nBasic",
+    "\nlate, cold\n",
+    "Joe's, 1 Elm St, Troy, NY\nThanks,",
+    "keys in\nglovebox",
+    "rim 17\"\",\nbent",
+  )
+  above = "{columns},note\nC1,{tow_cells},"
+  expect read_all("{above}\"{note.replace("\n", "")}\"").size == 1
+  expect problems("{above}\"{note}\"") == ["2: {open_quote}"]
+}
+
+test "broken quoting within a line is reported, after the bad records above it" {
+  (note, kind) = each((`rim 17"`, csv.ErrorKind.bare_quote), (`"a"b`, :text_after_quote))
+  expect problems("{columns},note\nC1\n\nC2,{tow_cells},{note}\nC3")
+    == ["2: expected 8 cells, but found 1", "4: {kind.message()}, so the rest wasn't checked"]
+}
+
+// The break is at the start of a cell, inside it or at its end, in the header, a callout or a row
+// that's otherwise blank.
+test "a line break of any kind, in any cell, is refused on the line where its row starts" {
+  line_end = each(line_ends)
+  message = if line_end.ends_with("\n") { open_quote } else { odd_line_end }
+  rows: List<Text> = ["{columns},note", "C1,{tow_cells},late", ",,,,,,,", "C2,{tow_cells},"]
+  for n, row in rows {
+    cells = row.split(',').map(cell => Text(cell))
+    for at, cell in cells {
+      for cut in 0..=cell.size {
+        var broken = copy cells, lines = copy rows
+        broken[at] = "\"{cell[..cut]}{line_end}{cell[cut..]}\""
+        lines[n] = broken.join(",")
+        expect problems(lines.join("\n")) == ["{n + 1}: {message}"]
+
+        // Without its quotes, an LF just ends the row.
+        if line_end.ends_with("\n") { continue }
+        expect problems(lines.join("\r\n").replace(`"`, "")) == ["{n + 1}: {message}"]
+      }
+    }
+  }
+}
+
+test "a lone CR is a line break, even between two quotes" {
+  text = """
+    {columns},notes
+    C1,Bob,Plus,XYZ 789,brakes,2027-01-02T08:00:00Z,2,"\rC2,Ann,Basic,ABC 123,battery,2027-01-02T09:00:00Z,5,"
+    C3,Ann,Basic,ABC 123,battery,2027-01-02T15:00:00Z,5,
+    """
+  expect problems(text) == ["2: {odd_line_end}"]
+}
+
+test "a file whose lines end in NEL isn't taken for a header alone" {
+  expect problems("{columns},note\u{85}C1,{tow_cells},late\u{85}") == ["1: {odd_line_end}"]
+}
+
+test "however its lines end, or even if they don't, a file is read whole or refused" {
+  ends = line_ends + [" ", ""]
+  at = each(0..=7)
+  lines = [Text(columns), "C1,{tow_cells}", "C2,{tow_cells}"].map(row => with_note(row, "note", at))
+  for first in ends {
+    for second in ends {
+      callouts = read_all("{lines[0]}{first}{lines[1]}{second}{lines[2]}") catch _ { continue }
+      expect callouts.size == 2
+    }
   }
 }
