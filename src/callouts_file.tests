@@ -1,6 +1,6 @@
 import random
 import ./input { BadFile }
-import ./messages { with_line }
+import ./messages { too_far, unknown_plan, with_line }
 import ./rates_file { read_club }
 import ./samples { basic, columns, rates_text }
 import ./spellings { line_ends, respell_fault, respell_plate }
@@ -84,7 +84,7 @@ test "punctuation still counts in an id, a plan and a heading" {
   mark = each("-", ".", ",")
   expect read_all("{columns}\nC1,{tow_cells}\nC 1,{tow_cells}\n\"C{mark}1\",{tow_cells}").size == 3
   expect problems("{columns}\nC1,{tow_cells.replace("Basic", "\"Basic{mark}\"")}")
-    == ["2: plan \"Basic{mark}\" isn't in the rates file"]
+    == [unknown_plan("2", "Basic{mark}")]
   expect problems(columns.replace("miles", "\"miles{mark}\"")) == ["1: the header lacks miles"]
 }
 
@@ -194,7 +194,7 @@ test "every bad record is reported with its line" {
 test "miles that are too many to count are over the limit too" {
   miles = "9".repeat(30)
   expect problems("{columns}\nC1,Ann,Basic,V1,belt,2027-01-04T09:30:00Z,{miles}")
-    == ["2: miles \"{miles}\" is too large: the longest tow is 1000 miles"]
+    == [too_far("2", miles, "1000")]
 }
 
 test "a cost that's too large to count is refused, whatever the limit" {

@@ -2,7 +2,7 @@
 import random
 import unicode
 import server/scenarios { CommandResult, run_command, start_command, write_file }
-import ./messages { placeholder, same_tow }
+import ./messages { already_billed, header_runs_on, placeholder, same_tow, too_far, unknown_plan }
 import ./model { Plan, Prices, Tow, two_places }
 import ./samples { columns, csv_of, rates_text }
 import ./spellings { respell_fault, respell_member, respell_name, respell_plate }
@@ -28,6 +28,28 @@ fn with_tool(scene: fn()) {
 
 fn first_lines(stdout: Str) -> List<Text> {
   stdout.split_text("\n\n").map(statement => Text(statement.cut('\n').0))
+}
+
+fn failed(exit_code: u8, message: Str) -> CommandResult {
+  CommandResult { exit_code, stderr: "towcover: {message}\n" }
+}
+
+fn refused(problems: [Text]) -> CommandResult {
+  ending = "nothing was billed: mend {problems.size.with_noun("problem", "problems")} and run again"
+  lines = problems + [ending]
+  CommandResult { exit_code: 1, stderr: lines.map(line => "towcover: {line}\n").join("") }
+}
+
+fn total_too_large() -> CommandResult {
+  failed(1, "nothing was billed: the total is too large to count")
+}
+
+fn unknown_member(name: Str) -> CommandResult { failed(2, "no callouts for member \"{name}\"") }
+
+// A run that has nothing to bill or correct, and this many copies.
+fn nothing_new(copies: Int) -> CommandResult {
+  sums = "club pays $0.00, members owe $0.00, of $0.00"
+  CommandResult { stdout: "Total: 0 new, 0 corrected, {copies} already billed: {sums}\n" }
 }
 
 test "each callout is billed, in time order" with scenarios {
@@ -107,28 +129,53 @@ fn row_of(tow: Tow, edit rng: random.Rng) -> Text {
   "{tow.id},\"{tow.member}\",{plan},{vehicle},\"{fault}\",{local}{offset},{two_places(tow.miles)}"
 }
 
-fn settings_of(prices: Prices, plans: [Plan]) -> List<Text> {
-  var lines = plans.map(plan => "plan {plan.name} = {two_places(plan.allowance)}")
-  lines.push("hookup fee = {two_places(prices.hookup_fee)}")
-  lines.push("rate per mile = {two_places(prices.per_mile)}")
-  lines
-}
-
-test "the whole output is a simple model's, for any tows and rates" (seed: u32) with scenarios {
-  var rng = random.new(seed)
+// Draws rates and tows, and writes the rates file.
+fn random_club(edit rng: random.Rng) -> (Prices, List<Tow>) {
   prices = Prices { hookup_fee: random_amount(90, edit rng), per_mile: random_amount(9, edit rng) }
   plans = ["Basic", "Plus RV"].map(name => Plan { name, allowance: random_amount(15, edit rng) })
-  tows = random_tows(rng.below(30), plans, edit rng)
-  var lines = tows.map(tow => row_of(tow, edit rng)), settings = settings_of(prices, plans)
+  tows = random_tows(rng.below(40), plans, edit rng)
+  var settings = plans.map(plan => "plan {plan.name} = {two_places(plan.allowance)}")
+  settings.push("hookup fee = {two_places(prices.hookup_fee)}")
+  settings.push("rate per mile = {two_places(prices.per_mile)}")
 
   // The limit is often just enough for the longest tow, and so is less than its incident's total.
   longest = (tows.map(tow => tow.miles).max() else 0) + rng.below(2)
   if rng.below(4) > 0 { settings.push("longest tow = {two_places(longest)}") }
-  rng.shuffle(edit lines)
   rng.shuffle(edit settings)
+  write_file("rates", settings.join("\n"))
+  (prices, tows)
+}
+
+// Returns the tows in the order that they were written.
+fn write_shuffled(name: Str, tows: [Tow], edit rng: random.Rng) -> List<Tow> {
+  var shuffled = copy tows
+  rng.shuffle(edit shuffled)
+  write_file(name, csv_of(shuffled.map(tow => row_of(tow, edit rng))))
+  shuffled
+}
+
+// Writes about a third of the tows, whatever their times, so that files overlap and tows come late.
+fn write_export(name: Str, tows: [Tow], edit rng: random.Rng) -> List<Tow> {
+  chosen = tows.filter(_ => rng.below(3) == 0)
+  write_shuffled(name, chosen, edit rng)
+}
+
+// Writes an export for each day. Returns the files' names, and each of their tows once.
+fn write_days(count: Int, tows: [Tow], edit rng: random.Rng) -> (List<Text>, List<Tow>) {
+  names = List.filled_by(count, day => "day{day}")
+  var written = List<Tow>()
+  for name in names {
+    for tow in write_export(name, tows, edit rng) { written.push_unique(tow) }
+  }
+
+  (names, written)
+}
+
+test "the whole output is a simple model's, for any tows and rates" (seed: u32) with scenarios {
   with_tool(() => {
-    write_file("tows", csv_of(lines))
-    write_file("rates", settings.join("\n"))
+    var rng = random.new(seed)
+    (prices, tows) = random_club(edit rng)
+    _ = write_shuffled("tows", tows, edit rng)
     expect run_command("tows rates") == CommandResult { stdout: model.output(tows, prices) }
   })
 }
@@ -229,29 +276,25 @@ test "a tow that's longer than the longest stops the run" with scenarios {
   with_tool(() => {
     write_file("tows", tows)
     write_file("rates", rates_text + setting)
-    stderr = "towcover: tows:3: miles \"{miles}\" is too large: the longest tow is {limit} miles\n"
-      + "towcover: nothing was billed: mend 1 problem and run again\n"
-    expect run_command("tows rates") == CommandResult { exit_code: 1, stderr }
+    expect run_command("tows rates") == refused([too_far("tows:3", miles, limit)])
   })
 }
 
 test "a bad first tow stops its repeat from being billed" with scenarios {
   with_tool(() => {
     write_file("bad", csv_of(rows).replace("-04:00,3", "-04:00,3\u{1b}"))
-    stderr = "towcover: bad:2: miles has a line break or a control character: U+001B\n"
-      + "towcover: nothing was billed: mend 1 problem and run again\n"
-    expect run_command("bad rates") == CommandResult { exit_code: 1, stderr }
+    expect run_command("bad rates")
+      == refused(["bad:2: miles has a line break or a control character: U+001B"])
   })
 }
 
 test "bad rates stop the run" with scenarios {
   with_tool(() => {
     write_file("bad", rates_text.replace("hookup fee", "hookup"))
-    stderr =
-      "towcover: bad:1: \"hookup\" isn't hookup fee, rate per mile, longest tow or plan NAME\n"
-        + "towcover: bad: hookup fee isn't set\n"
-        + "towcover: nothing was billed: mend 2 problems and run again\n"
-    expect run_command("tows bad") == CommandResult { exit_code: 1, stderr }
+    expect run_command("tows bad") == refused([
+      `bad:1: "hookup" isn't hookup fee, rate per mile, longest tow or plan NAME`,
+      "bad: hookup fee isn't set",
+    ])
   })
 }
 
@@ -259,8 +302,7 @@ test "no callouts, a missing file and wrong arguments" with scenarios {
   with_tool(() => {
     write_file("empty", columns)
     expect run_command("empty rates") == CommandResult {}
-    expect run_command("x rates")
-      == CommandResult { exit_code: 2, stderr: "towcover: x: no such file or folder\n" }
+    expect run_command("x rates") == failed(2, "x: no such file or folder")
     expect run_command("tows").exit_code == 2
     expect run_command("--help").stdout.contains("CALLOUTS RATES")
     expect run_command("--help").stdout.contains("--member NAME")
@@ -399,9 +441,7 @@ test "a billed callout can't be amended" with scenarios {
   with_tool(() => {
     write_file("tows", csv_of([ann_first.replace(",3", ",4"), ann_repeat]))
     write_file("sat", csv_of([ann_first]))
-    stderr = "towcover: tows:2: id \"C1\" is already billed at sat:2, and this row isn't a copy of that one\n"
-      + "towcover: nothing was billed: mend 1 problem and run again\n"
-    expect run_command("tows rates sat") == CommandResult { exit_code: 1, stderr }
+    expect run_command("tows rates sat") == refused([already_billed("tows:2", "C1", "sat:2")])
   })
 }
 
@@ -410,18 +450,13 @@ test "a bad record in a billed file stops the run, and every file's are listed" 
     write_file("tows", csv_of([ann_repeat]))
     write_file("fri", csv_of([]))
     write_file("sat", csv_of([ann_first, "C7,Bo Diaz,Gold,XYZ 789,brakes,2027-01-02T15:00:00Z,2"]))
-    no_plan = "towcover: sat:3: plan \"Gold\" isn't in the rates file\n"
-    expect run_command("tows rates fri sat") == CommandResult {
-      exit_code: 1,
-      stderr: "{no_plan}towcover: nothing was billed: mend 1 problem and run again\n",
-    }
+    no_plan = unknown_plan("sat:3", "Gold")
+    expect run_command("tows rates fri sat") == refused([no_plan])
 
     write_file("tows", csv_of(["{ann_repeat}00"]))
     write_file("fri", "")
-    stderr = "towcover: tows:2: miles \"1200\" is too large: the longest tow is 1000 miles\n"
-      + "towcover: fri:1: there's no header row\n"
-      + "{no_plan}towcover: nothing was billed: mend 3 problems and run again\n"
-    expect run_command("tows rates fri sat") == CommandResult { exit_code: 1, stderr }
+    expect run_command("tows rates fri sat")
+      == refused([too_far("tows:2", "1200", "1000"), "fri:1: there's no header row", no_plan])
   })
 }
 
@@ -429,7 +464,7 @@ test "an unreadable billed file exits with 2, even after a bad record" with scen
   with_tool(() => {
     write_file("bad", "")
     expect run_command(each("tows rates x", "tows rates tows x", "bad rates bad x"))
-      == CommandResult { exit_code: 2, stderr: "towcover: x: no such file or folder\n" }
+      == failed(2, "x: no such file or folder")
   })
 }
 
@@ -529,9 +564,7 @@ test "a late tow that wins a tie sets another plan, for just its own fault" with
 test "sending a billed file again charges nobody" with scenarios {
   with_tool(() => {
     write_file("tows", csv_of([ann_first, ann_repeat]))
-    expect run_command(each("tows rates tows", "tows rates tows tows")) == CommandResult {
-      stdout: "Total: 0 new, 0 corrected, 2 already billed: club pays $0.00, members owe $0.00, of $0.00\n",
-    }
+    expect run_command(each("tows rates tows", "tows rates tows tows")) == nothing_new(copies: 2)
   })
 }
 
@@ -540,37 +573,16 @@ test "a total that's too large to count stops just a run that would print it" wi
     write_file("rates", rates_text.replace("65", "50000000000000000"))
     write_file("tows", csv_of([ann_first, ann_repeat]))
     write_file("empty", columns)
-    stderr = "towcover: nothing was billed: the total is too large to count\n"
-    expect run_command("tows rates empty") == CommandResult { exit_code: 1, stderr }
+    expect run_command("tows rates empty") == total_too_large()
     expect run_command("tows rates").exit_code == 0
   })
 }
 
-// Draws rates and tows, and writes the rates file.
-fn random_club(edit rng: random.Rng) -> (Prices, List<Tow>) {
-  prices = Prices { hookup_fee: random_amount(90, edit rng), per_mile: random_amount(9, edit rng) }
-  plans = ["Basic", "Plus RV"].map(name => Plan { name, allowance: random_amount(15, edit rng) })
-  write_file("rates", settings_of(prices, plans).join("\n"))
-  (prices, random_tows(rng.below(40), plans, edit rng))
-}
-
-// Writes about a third of the tows, whatever their times, so that files overlap and tows come late.
-fn write_export(name: Str, tows: [Tow], edit rng: random.Rng) -> List<Tow> {
-  var chosen = tows.filter(_ => rng.below(3) == 0)
-  rng.shuffle(edit chosen)
-  write_file(name, csv_of(chosen.map(tow => row_of(tow, edit rng))))
-  chosen
-}
-
 test "with billed files too, the whole output is a simple model's" (seed: u32) with scenarios {
   with_tool(() => {
-    var rng = random.new(seed), billed = List<Tow>()
+    var rng = random.new(seed)
     (prices, tows) = random_club(edit rng)
-    names = List.filled_by(1 + rng.below(3), day => "day{day}")
-    for name in names {
-      for tow in write_export(name, tows, edit rng) { billed.push_unique(tow) }
-    }
-
+    (names, billed) = write_days(1 + rng.below(3), tows, edit rng)
     today = write_export("tows", tows, edit rng)
     expect run_command("tows rates {names.join(" ")}")
       == CommandResult { stdout: model.output_after(billed, today, prices) }
@@ -584,12 +596,7 @@ test "shuffling the billed files or their rows changes no byte of the output" (s
     (_, tows) = random_club(edit rng)
     files = (names + ["tows"]).map(name => (name, write_export(name, tows, edit rng)))
     expected = run_command("tows rates {names.join(" ")}")
-    for (name, file_tows) in files {
-      var lines = file_tows.map(tow => row_of(tow, edit rng))
-      rng.shuffle(edit lines)
-      write_file(name, csv_of(lines))
-    }
-
+    for (name, file_tows) in files { _ = write_shuffled(name, file_tows, edit rng) }
     rng.shuffle(edit names)
     expect expected.exit_code == 0 and run_command("tows rates {names.join(" ")}") == expected
   })
@@ -617,16 +624,14 @@ fn post(stdout: Str, edit accounts: Map<Text, (Int, Int)>) {
 test "run by run, each tow's statement and corrections add up to its bill from one run" (seed: u32)
     with scenarios {
   with_tool(() => {
-    var rng = random.new(seed), sent = List<Tow>(), billed_names = ""
-    var accounts = Map<Text, (Int, Int)>()
+    var rng = random.new(seed), accounts = Map<Text, (Int, Int)>()
     (_, tows) = random_club(edit rng)
-    for day in 0..4 {
-      for tow in write_export("day{day}", tows, edit rng) { sent.push_unique(tow) }
-      post(run_command("day{day} rates{billed_names}").stdout, edit accounts)
-      billed_names.add(" day{day}")
+    (names, sent) = write_days(4, tows, edit rng)
+    for day, name in names {
+      post(run_command("{name} rates {names[..day].join(" ")}").stdout, edit accounts)
     }
 
-    write_file("tows", csv_of(sent.map(tow => row_of(tow, edit rng))))
+    _ = write_shuffled("tows", sent, edit rng)
     var from_one_run = Map<Text, (Int, Int)>()
     post(run_command("tows rates").stdout, edit from_one_run)
     expect accounts.size == sent.size and accounts == from_one_run
@@ -747,9 +752,7 @@ test "a member with only a new tow has none of the others' copies counted" with 
 
 test "a member with nothing new or corrected gets just the total" with scenarios {
   with_four_members(() => {
-    expect run_command(`tows rates mon --member "Cy Park"`) == CommandResult {
-      stdout: "Total: 0 new, 0 corrected, 0 already billed: club pays $0.00, members owe $0.00, of $0.00\n",
-    }
+    expect run_command(`tows rates mon --member "Cy Park"`) == nothing_new(copies: 0)
   })
 }
 
@@ -774,9 +777,7 @@ test "only the member's own total has to be small enough to count" with scenario
     write_file("rates", rates_text.replace("65", "50000000000000000"))
     write_file("empty", columns)
     expect run_command(`tows rates empty --member "Di Shaw"`).exit_code == 0
-    stderr = "towcover: nothing was billed: the total is too large to count\n"
-    expect run_command(`tows rates empty --member "Ann Lee"`)
-      == CommandResult { exit_code: 1, stderr }
+    expect run_command(`tows rates empty --member "Ann Lee"`) == total_too_large()
   })
 }
 
@@ -785,8 +786,7 @@ test "a name with no tow in any file is a mistake, and is repeated as it was giv
   with_four_members(() => {
     write_file("empty", columns)
     files = each("tows rates mon", "tows rates", "empty rates", "empty rates empty")
-    expect run_command("{files} --member '{name}'")
-      == CommandResult { exit_code: 2, stderr: "towcover: no callouts for member \"{name}\"\n" }
+    expect run_command("{files} --member '{name}'") == unknown_member(name)
   })
 }
 
@@ -808,42 +808,30 @@ test "a blank, missing or second name is a wrong argument, whatever the files" w
 test "anyone's bad record stops a member's run, and comes before an unknown name" with scenarios {
   with_tool(() => {
     write_file("tows", csv_of([ann_first, "C7,Bo Diaz,Gold,XYZ 789,brakes,2027-01-02T15:00:00Z,2"]))
-    stderr = "towcover: tows:3: plan \"Gold\" isn't in the rates file\n"
-      + "towcover: nothing was billed: mend 1 problem and run again\n"
     expect run_command("tows rates --member '{each("Ann Lee", "Bo Diaz", "Ann Leigh")}'")
-      == CommandResult { exit_code: 1, stderr }
+      == refused([unknown_plan("tows:3", "Gold")])
   })
 }
 
 test "for one member too, the whole output is a simple model's" (seed: u32) with scenarios {
   with_tool(() => {
-    var rng = random.new(seed), billed = List<Tow>(), billed_names = ""
+    var rng = random.new(seed)
     (prices, tows) = random_club(edit rng)
-    for day in 0..rng.below(4) {
-      for tow in write_export("day{day}", tows, edit rng) { billed.push_unique(tow) }
-      billed_names.add(" day{day}")
-    }
-
+    (files, billed) = write_days(rng.below(4), tows, edit rng)
     today = write_export("tows", tows, edit rng)
     for name in ["Ann", "Ann Lee", "Lee, Bo", "Lee Bo"] {
       typed = respell_member(name, edit rng)
       expected = if not (today + billed).any(tow => model.is_shown(tow, name)) {
-        CommandResult { exit_code: 2, stderr: "towcover: no callouts for member \"{typed}\"\n" }
-      } else if billed_names.is_empty() {
+        unknown_member(typed)
+      } else if files.is_empty() {
         CommandResult { stdout: model.output(today, prices, name) }
       } else {
         CommandResult { stdout: model.output_after(billed, today, prices, name) }
       }
 
-      expect run_command("tows rates{billed_names} --member '{typed}'") == expected
+      expect run_command("tows rates {files.join(" ")} --member '{typed}'") == expected
     }
   })
-}
-
-fn refused(problems: [Text]) -> CommandResult {
-  ending = "nothing was billed: mend {problems.size.with_noun("problem", "problems")} and run again"
-  lines = problems + [ending]
-  CommandResult { exit_code: 1, stderr: lines.map(line => "towcover: {line}\n").join("") }
 }
 
 test "a billed tow isn't billed again under another id" with scenarios {
@@ -1017,8 +1005,7 @@ test "a header that runs on into a callout is refused, in either form of time" w
   below = each("", "\n{ann_repeat}{last_heading}")
   with_tool(() => {
     write_file("tows", "{columns}{last_heading}{row}{below}")
-    expect run_command("tows rates")
-      == refused(["tows:1: the header runs on into a callout: lines should end with LF or CR LF"])
+    expect run_command("tows rates") == refused([header_runs_on("tows:1")])
   })
 }
 
@@ -1027,13 +1014,10 @@ test "a billed file may have a heading that's a time without seconds, and be sen
   billed = "{columns},2027-01-02T23:59Z\n{ann_first},\n"
   with_tool(() => {
     write_file("sat", billed)
-    expect run_command("sat rates sat") == CommandResult {
-      stdout: "Total: 0 new, 0 corrected, 1 already billed: club pays $0.00, members owe $0.00, of $0.00\n",
-    }
+    expect run_command("sat rates sat") == nothing_new(copies: 1)
 
     write_file("tows", "{billed}{ann_repeat},\n")
-    expect run_command("tows rates sat")
-      == refused(["tows:1: the header runs on into a callout: lines should end with LF or CR LF"])
+    expect run_command("tows rates sat") == refused([header_runs_on("tows:1")])
   })
 }
 
