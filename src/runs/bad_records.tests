@@ -1,9 +1,10 @@
 // What stops a run: bad rates, bad rows, headers that run on and damaged files.
+import csv
 import unicode
-import server/scenarios { run_command, write_file }
+import server/scenarios { CommandResult, run_command, write_file }
 import ../callouts_file
 import ../main { ann_first, ann_repeat, nothing_new, refused, rows, with_tool }
-import ../messages { header_runs_on, too_far, unknown_plan }
+import ../messages { already_billed, header_runs_on, too_far, unknown_plan }
 import ../rates_file
 import ../samples { columns, csv_of, rates_text }
 
@@ -30,6 +31,22 @@ test "a refusal gives the code of a character that can't be seen" with scenarios
     write_file("tows", csv_of(["C1,Ann Lee,Basic,ABC 123\u{200e},battery,2027-01-02T14:00:00Z,5"]))
     expect run_command("tows rates")
       == refused(["tows:2: vehicle has a line break or a control character: U+200E"])
+
+    write_file("tows", csv_of(["C1,Ann Lee,Basic,ABC 123,battery,2027-01-02T14:00:00Z,1\u{200b}2"]))
+    advice = "should be a number such as 12.50, with no sign"
+    expect run_command("tows rates") == refused([
+      "tows:2: miles \"1\u{200b}2\" {advice}, but it has the invisible character U+200B",
+    ])
+  })
+}
+
+test "a quoted cell can have no space outside its quotes" with scenarios {
+  (member, problem) =
+    each((` "Lee, Ann"`, csv.ErrorKind.bare_quote), (`"Lee, Ann" `, :text_after_quote))
+  with_tool(() => {
+    write_file("tows", csv_of(["C1,{member},Basic,ABC 123,battery,2027-01-02T14:00:00Z,5"]))
+    expect run_command("tows rates")
+      == refused(["tows:2: {problem.message()}, so the rest wasn't checked"])
   })
 }
 
@@ -72,15 +89,64 @@ test "a header that runs on into a callout is refused, in either form of time" w
   })
 }
 
+test "the tows below a billed heading without seconds are ruled on" with scenarios {
+  billed = """
+    id,member,plan,vehicle,fault,time,miles,2027-01-02T23:59Z
+    C1,Ann Lee,Basic,ABC 123,battery,2027-01-02T14:00:00Z,3,
+
+    """
+  stdout = """
+    C2: club pays $74.00, Ann Lee owes $45.00, of $119.00
+      ABC123 was towed 12 miles for battery at 2027-01-03T22:30:00Z.
+      Repeat of C1: same vehicle and fault, within 48 hours of 2027-01-02T14:00:00Z.
+      The Basic plan covers 5 miles per incident: 2 miles available, 0 miles left after this tow.
+      The club pays the $65.00 hookup fee and for 2 miles, and the member for 10 miles, at $4.50 a mile.
+
+    Total: 1 new, 0 corrected, 0 already billed: club pays $74.00, members owe $45.00, of $119.00
+
+    """
+  with_tool(() => {
+    write_file("tows", csv_of(["C2,Ann Lee,Basic,ABC 123,battery,2027-01-03T22:30:00Z,12"]))
+    write_file("billed", billed)
+    expect run_command("tows rates billed") == CommandResult { stdout }
+  })
+}
+
 test "a billed file may have a heading that's a time without seconds, and be sent again"
     with scenarios {
-  billed = "{columns},2027-01-02T23:59Z\n{ann_first},\n"
+  first = each(ann_first, "C1,Ann Lee,Basic,ABC 123,battery,2027-01-02T14:00:00Z,3")
+  billed = "{columns},2027-01-02T23:59Z\n{first},\n"
   with_tool(() => {
     write_file("sat", billed)
     expect run_command("sat rates sat") == nothing_new(copies: 1)
 
     write_file("tows", "{billed}{ann_repeat},\n")
     expect run_command("tows rates sat") == refused([header_runs_on("tows:1")])
+  })
+}
+
+test "a billed file's heading can't be a time with seconds, and then its rows aren't read"
+    with scenarios {
+  with_tool(() => {
+    write_file("sat", "{columns},2027-01-02T23:59:00Z\n{ann_first},\n")
+    write_file("tows", csv_of(["{ann_first}0"]))
+    expect run_command("tows rates sat") == refused([header_runs_on("sat:1")])
+    expect run_command("sat rates sat")
+      == refused([header_runs_on("sat:1"), header_runs_on("sat:1")])
+  })
+}
+
+test "a header that runs on is its file's only problem, unless the file's ids are all billed"
+    with scenarios {
+  amended = "{columns},2027-01-02T23:59Z\n{ann_first}0,\nx\n"
+  with_tool(() => {
+    write_file("sat", csv_of([ann_first]))
+    write_file("tows", "{amended}{ann_repeat},\n")
+    expect run_command("tows rates sat") == refused([header_runs_on("tows:1")])
+
+    write_file("tows", amended)
+    expect run_command("tows rates sat")
+      == refused([already_billed("tows:2", "C1", "sat:2"), "tows:3: expected 8 cells, but found 1"])
   })
 }
 

@@ -175,6 +175,35 @@ test "a late tow that wins a tie sets another plan, for just its own fault" with
   })
 }
 
+test "a correction prices the old shares at the new rates" with scenarios {
+  stdout = """
+    C3: club pays $65.00, Ann Lee owes $0.00, of $65.00
+      ABC123 was towed 0 miles for battery at 2027-01-02T09:00:00Z.
+      New incident: no earlier tow of this vehicle for this fault.
+      The Basic plan covers 5 miles per incident: 5 miles available, 5 miles left after this tow.
+      The club pays the $65.00 hookup fee and for 0 miles, and the member for 0 miles, at $6.00 a mile.
+
+    Correction to C2: club pays $30.00 more, Ann Lee owes $30.00 less
+      Was: club $65.00, member $30.00. Now: club $95.00, member $0.00.
+      ABC123 was towed 5 miles for battery at 2027-01-04T12:00:00Z.
+      New incident: over 48 hours since C3 opened the last one, at 2027-01-02T09:00:00Z.
+      The Basic plan covers 5 miles per incident: 5 miles available, 0 miles left after this tow.
+      The club pays the $65.00 hookup fee and for 5 miles, and the member for 0 miles, at $6.00 a mile.
+
+    Total: 1 new, 1 corrected, 0 already billed: club pays $95.00, members owe -$30.00, of $65.00
+
+    """
+  with_tool(() => {
+    write_file("rates", rates_text.replace("4.50", "6.00"))
+    write_file("tows", csv_of(["C3,Ann Lee,Basic,ABC 123,battery,2027-01-02T09:00:00Z,0"]))
+    write_file("billed", csv_of([
+      "C1,Ann Lee,Basic,ABC 123,battery,2027-01-03T09:00:00Z,5",
+      "C2,Ann Lee,Basic,ABC 123,battery,2027-01-04T12:00:00Z,5",
+    ]))
+    expect run_command("tows rates billed") == CommandResult { stdout }
+  })
+}
+
 test "a total that's too large to count stops just a run that would print it" with scenarios {
   with_tool(() => {
     write_file("rates", rates_text.replace("65", "50000000000000000"))

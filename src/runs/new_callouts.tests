@@ -48,6 +48,14 @@ test "a placeholder is a whole vehicle, and never a fault" with scenarios {
   })
 }
 
+test "a renumbered placeholder is called the same tow, however it's written" with scenarios {
+  with_tool(() => {
+    write_file("tows", csv_of(["7,Ann Lee,Basic,n/a,battery,2027-01-02T14:00Z,5"]))
+    write_file("billed", csv_of(["007,Ann Lee,Basic,N/A,battery,2027-01-02T14:00:00Z,5"]))
+    expect run_command("tows rates billed") == refused([same_tow("tows:2", "7", "007", "billed:2")])
+  })
+}
+
 test "renumbered rows and placeholders that are already billed are accepted" with scenarios {
   seven = "7,Ann Lee,Basic,ABC 123,battery,2027-01-02T14:00:00Z,5"
   no_plate = "C3,Bob Diaz,Plus,N/A,brakes,2027-01-02T15:00:00Z,80"

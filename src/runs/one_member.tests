@@ -89,6 +89,25 @@ test "a full stop in a name doesn't hide a member's tow, but a comma makes anoth
   })
 }
 
+test "a member's correction may name another member's tow" with scenarios {
+  stdout = """
+    Correction to C2: club pays $13.50 less, Ann Lee owes $13.50 more
+      Was: club $87.50, member $31.50. Now: club $74.00, member $45.00.
+      ABC123 was towed 12 miles for battery at 2027-01-03T22:30:00Z.
+      Repeat of C1: same vehicle and fault, within 48 hours of 2027-01-02T14:00:00Z.
+      The Basic plan covers 5 miles per incident: 2 miles available, 0 miles left after this tow.
+      The club pays the $65.00 hookup fee and for 2 miles, and the member for 10 miles, at $4.50 a mile.
+
+    Total: 0 new, 1 corrected, 0 already billed: club pays -$13.50, members owe $13.50, of $0.00
+
+    """
+  with_tool(() => {
+    write_file("tows", csv_of(["C1,Bob Diaz,Basic,ABC 123,battery,2027-01-02T14:00:00Z,3"]))
+    write_file("billed", csv_of(["C2,Ann Lee,Basic,ABC 123,battery,2027-01-03T22:30:00Z,12"]))
+    expect run_command(`tows rates billed --member "Ann Lee"`) == CommandResult { stdout }
+  })
+}
+
 test "another member's tow still uses up the allowance, and causes a correction" with scenarios {
   bo_first = ann_first.replace("Ann Lee", "Bo Diaz")
   with_tool(() => {

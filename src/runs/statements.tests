@@ -86,6 +86,47 @@ test "other words, other signs and a letter for a digit each get their own" with
   })
 }
 
+test "C10 comes before C9 in a tie, and a canceled tow of 0 miles counts" with scenarios {
+  tows = """
+    id,member,plan,vehicle,fault,time,miles,status
+    C9,Bob Diaz,Plus,ABC 123,battery,2027-01-02T14:00:00Z,0.02,done
+    C10,Ann Lee,Basic,ABC 123,battery,2027-01-02T14:00:00Z,4.99,done
+    C11,Cy Park,Basic,JKL 456,engine,2027-01-03T08:00:00Z,0,canceled
+    C12,Cy Park,Basic,JKL 456,engine,2027-01-05T07:00:00Z,6,done
+
+    """
+  stdout = """
+    C10: club pays $87.46, Ann Lee owes $0.00, of $87.46
+      ABC123 was towed 4.99 miles for battery at 2027-01-02T14:00:00Z.
+      New incident: no earlier tow of this vehicle for this fault.
+      The Basic plan covers 5 miles per incident: 5 miles available, 0.01 miles left after this tow.
+      The club pays the $65.00 hookup fee and for 4.99 miles, and the member for 0 miles, at $4.50 a mile.
+
+    C9: club pays $65.04, Bob Diaz owes $0.05, of $65.09
+      ABC123 was towed 0.02 miles for battery at 2027-01-02T14:00:00Z.
+      Repeat of C10: same vehicle and fault, within 48 hours of 2027-01-02T14:00:00Z.
+      The Basic plan covers 5 miles per incident: 0.01 miles available, 0 miles left after this tow.
+      The club pays the $65.00 hookup fee and for 0.01 miles, and the member for 0.01 miles, at $4.50 a mile.
+
+    C11: club pays $65.00, Cy Park owes $0.00, of $65.00
+      JKL456 was towed 0 miles for engine at 2027-01-03T08:00:00Z.
+      New incident: no earlier tow of this vehicle for this fault.
+      The Basic plan covers 5 miles per incident: 5 miles available, 5 miles left after this tow.
+      The club pays the $65.00 hookup fee and for 0 miles, and the member for 0 miles, at $4.50 a mile.
+
+    C12: club pays $87.50, Cy Park owes $4.50, of $92.00
+      JKL456 was towed 6 miles for engine at 2027-01-05T07:00:00Z.
+      Repeat of C11: same vehicle and fault, within 48 hours of 2027-01-03T08:00:00Z.
+      The Basic plan covers 5 miles per incident: 5 miles available, 0 miles left after this tow.
+      The club pays the $65.00 hookup fee and for 5 miles, and the member for 1 mile, at $4.50 a mile.
+
+    """
+  with_tool(() => {
+    write_file("tows", tows)
+    expect run_command("tows rates") == CommandResult { stdout }
+  })
+}
+
 test "a time may leave out its seconds, even in a copy" with scenarios {
   stdout = """
     C2: club pays $74.00, Ann Lee owes $9.00, of $83.00
