@@ -4,9 +4,9 @@ import time
 import unicode
 import ./incidents { Breakdown, Callout }
 import ./input {
-  BadRecord, Problem, char_code, has_odd_line_end, invisible_note, line_end_advice, name_key,
-  plain_form, read_digits,
+  BadRecord, Problem, char_code, has_odd_line_end, invisible_note, line_end_advice, read_digits,
 }
+import ./keys { fault_key, id_key, name_key, vehicle_key }
 import ./pricing { Hundredths, Miles, miles_text }
 import ./rates_file { Club }
 
@@ -95,24 +95,6 @@ fn Header.cell(self, row: [Text], column: Column) -> Text {
   text
 }
 
-// The form in which ids are compared. Unlike a name's, it keeps their case.
-pub fn id_key(id: Str) -> Text { unicode.nfc(plain_form(id)) }
-
-// These are matched in a name's plain form, where each stands for all the ways of typing it.
-const plate_gaps = ascii_set(" -.")
-const fault_gaps = ascii_set(" -.,")
-
-// A plate is the same plate with or without its spaces, dashes and full stops.
-fn read_vehicle(text: Str) -> Text {
-  unicode.upper(unicode.name_key(plain_form(text).split_in(plate_gaps).join("")))
-}
-
-// A fault is its words, whichever spaces, dashes, full stops or commas are around them.
-fn read_fault(text: Str) -> Text {
-  plain = plain_form(text)
-  unicode.name_key(plain.split_in(fault_gaps).filter(word => not word.is_empty()).join(" "))
-}
-
 // An offset is required, since 48 hours on a local clock can be 47 or 49 real ones.
 fn read_time(text: Str) -> Moment {
   parse_time(text) else fail BadRecord {
@@ -173,8 +155,8 @@ fn read_record(
   plan = club.plans.get(name_key(plan_name))
     else fail BadRecord { message: "plan \"{plan_name}\" isn't in the rates file" }
 
-  vehicle = read_vehicle(header.cell(row, :vehicle))
-  fault = read_fault(header.cell(row, :fault))
+  vehicle = vehicle_key(header.cell(row, :vehicle))
+  fault = fault_key(header.cell(row, :fault))
   towed_at = read_time(header.cell(row, :time))
   miles = read_miles(header.cell(row, :miles), club.longest_tow)
   if club.rates.cost(miles) is none {

@@ -3,7 +3,7 @@ import ./input { BadFile }
 import ./messages { too_far, unknown_plan, with_line }
 import ./rates_file { read_club }
 import ./samples { basic, columns, rates_text }
-import ./spellings { line_ends, respell_fault, respell_plate }
+import ./spellings { chars_with, line_ends, respell_fault, respell_plate }
 
 // A good row, without its id.
 const tow_cells = "Ann,Basic,V1,belt,2027-01-04T09:30:00Z,3"
@@ -35,38 +35,8 @@ test "columns are found by name in a spreadsheet's export" {
   ]
 }
 
-test "a plate's spelling doesn't make it another vehicle" {
-  expect read_vehicle(each("ABC123", "abc 123", "A-B-C\u{a0}123", "ABC\u{2013}123\u{200b}"))
-    == "ABC123"
-}
-
-test "a minus sign is a dash, and no dash or dot comes between a letter and its accent" {
-  expect read_vehicle("ABC\u{2212}123") == "ABC123"
-  expect read_vehicle("e{each("-", ".")}\u{301}1") == "É1"
-}
-
 test "a curly apostrophe doesn't make another fault" {
   expect breakdown_of("V1", "won\u{2019}t start") == breakdown_of("V1", "won't start")
-}
-
-fn chars_with(property: Str) -> List<Char> {
-  ranges = unicode.property_ranges(property) else panic("{property} is a Unicode property")
-  var chars = List<Char>()
-  for range in ranges.chunks(2) {
-    for code in range[0]..=range[1] { chars.push(Char.of(u32(code)) else continue) }
-  }
-
-  chars
-}
-
-test "every space, dash and invisible character in Unicode is ignored in a plate" {
-  for c in chars_with(each("White_Space", "Dash", "Default_Ignorable_Code_Point")) {
-    expect read_vehicle("{c}A{c}1{c}") == "A1"
-  }
-}
-
-test "every dash in Unicode is a hyphen in a plan or a setting, and an ellipsis is three dots" {
-  for c in chars_with("Dash") { expect name_key("no{c}start…") == "no-start..." }
 }
 
 test "a plate ignores just dashes and full stops, and in a fault they and commas are spaces" {
@@ -142,7 +112,7 @@ test "a plate or a fault of signs alone is refused in any spelling" (seed: u32) 
 
 test "names that are only alike don't match" {
   plate = each("B0A1", "BOAI", "OBA1", "BOA01", "BOOA1", "BÖA1", "BO\u{410}1", "BOA,1")
-  expect read_vehicle(plate) != read_vehicle("BOA1")
+  expect vehicle_key(plate) != vehicle_key("BOA1")
   fault = each("flattire", "flat/tire", "tire flat", "flat tires", "fl.at tire")
   expect breakdown_of("V1", fault) != breakdown_of("V1", "flat tire")
 }
@@ -208,13 +178,6 @@ test "a cost that's too large to count is refused, whatever the limit" {
 test "an invisible character doesn't make an id new" {
   expect problems("{columns}\nC1,{tow_cells}\n\u{feff}C1,{tow_cells}")
     == ["3: id \"\u{feff}C1\" is already used on line 2"]
-}
-
-// The claim that ids differ relies on `id_key`.
-test "an id's key ignores what can't be seen, and keeps the rest" {
-  for c in chars_with("Default_Ignorable_Code_Point") {
-    expect id_key("{c}E{c}\u{301}\u{a0}x-01{c}") == "É x-01"
-  }
 }
 
 type Flaw =

@@ -36,8 +36,8 @@ spec fn has_value(callout: Callout, column: Column, cell: [u8], club: Club) -> B
     :id => callout.id == text
     :member => callout.member == text
     :plan => name_key(text) returns _ and club.plans.get(name_key(text)) == callout.plan
-    :vehicle => read_vehicle(text) returns _ and callout.breakdown.vehicle == read_vehicle(text)
-    :fault => read_fault(text) returns _ and callout.breakdown.fault == read_fault(text)
+    :vehicle => vehicle_key(text) returns _ and callout.breakdown.vehicle == vehicle_key(text)
+    :fault => fault_key(text) returns _ and callout.breakdown.fault == fault_key(text)
     :time => parse_time(text) returns _ and parse_time(text) == callout.time
     :miles => Hundredths.read(text) returns _ and Hundredths.read(text) == callout.miles
   }

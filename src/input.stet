@@ -1,4 +1,4 @@
-// What the two input files have in common: amounts, names and the way that problems are reported.
+// What the two input files have in common: amounts, line ends and how problems are reported.
 import unicode
 
 // `line` is none if the problem is with the file as a whole.
@@ -53,33 +53,3 @@ pub fn read_digits<D: Decimal>(label: Str, text: Str) -> D? {
 pub fn read_amount<D: Decimal>(label: Str, text: Str) -> D {
   read_digits<D>(label, text) else fail BadRecord { message: "{label} \"{text}\" is too large" }
 }
-
-// Unicode files four of its dashes under other categories: the swung dash and three minus signs.
-fn is_dash(c: Char) -> Bool {
-  unicode.category(c) is :dash_punctuation or c is '\u{2053}' | '\u{207b}' | '\u{208b}' | '\u{2212}'
-}
-
-// Unicode's full-width forms are in the same order as ASCII.
-const full_width_offset = Int('\u{ff01}') - Int('!')
-
-// Undoes what keyboards, autocorrect and pasting do to a name, so that they don't make two of one.
-pub fn plain_form(name: Str) -> Text {
-  var plain = ""
-  for c in name.chars {
-    match c {
-      ' '..='~' => plain.push(u8(Int(c)))  // These are plain already, and need no lookup.
-      '‘' | '’' | 'ʼ' => plain.push('\'')
-      '“' | '”' => plain.push('"')
-      '…' => plain.add("...")
-      '\u{ff01}'..='\u{ff5e}' => plain.push(u8(Int(c) - full_width_offset))
-      _ if is_dash(c) => plain.push('-')
-      _ if unicode.is_default_ignorable(c) => {}
-      else => plain.push_char(c)
-    }
-  }
-
-  unicode.words(plain).join(" ")
-}
-
-// The form in which plans, headings and settings are compared, which also ignores case.
-pub fn name_key(name: Str) -> Text { unicode.name_key(plain_form(name)) }

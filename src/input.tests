@@ -18,11 +18,6 @@ test "an amount is never guessed at or rounded" {
   expect miles("92233720368547758.08") == `miles "92233720368547758.08" is too large`
 }
 
-test "names ignore case, spacing and invisible characters" {
-  expect name_key(each(" Flat  TIRE", "flat\u{a0}tire", "flat \u{200b} ti\u{ad}re")) == "flat tire"
-  expect name_key("E\u{301}clair") == name_key("éclair")
-}
-
 test "an amount that only looks right is refused with the code of what can't be seen" {
   text = "1\u{200b}2\u{200e}"
   expect miles(text)

@@ -1,7 +1,8 @@
 // Puts a run's files together, and tells the tows that are already billed from the new ones.
-import ./callouts_file { Contents, Record, id_key }
+import ./callouts_file { Contents, Record }
 import ./incidents { Breakdown, Callout, Plan }
 import ./input { Problem }
+import ./keys { id_key, vehicle_key }
 import ./pricing { Miles }
 
 pub data File { name: Text, contents: Contents }
@@ -15,8 +16,9 @@ pub data Refusal { file: Text, problems: List<Problem> }
 // A run is refused whole, with every file that has a problem.
 pub data BadFiles { refusals: List<Refusal> }
 
-// These stand in for a plate, so they'd join strangers' tows. They're in the form that's compared.
-const placeholders: List<Text> = ["N/A", "NA", "NONE", "UNKNOWN", "TBD", "NOPLATE"]
+// These stand in for a plate, so they'd join strangers' tows.
+const placeholders: List<Text> =
+  ["N/A", "NA", "none", "unknown", "TBD", "no plate"].map(vehicle_key)
 
 fn has_placeholder(tow: Callout) -> Bool { placeholders.has(tow.breakdown.vehicle) }
 

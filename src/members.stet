@@ -1,13 +1,7 @@
 // Picks one member's part out of a run. With no name, everyone's tows are shown.
-import unicode
 import ./billing { Bill, Entry }
 import ./incidents { Callout }
-import ./input { plain_form }
-
-// The form in which members' names are compared. It's a plan's, but a full stop counts as a space.
-fn member_key(name: Str) -> Text {
-  unicode.name_key(plain_form(name).replace(".", " ").words().list().join(" "))
-}
+import ./keys { member_key }
 
 pub type Name = Text where not member_key(it).is_empty(), "can't be blank"
 

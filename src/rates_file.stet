@@ -7,9 +7,8 @@
 //     longest tow = 300
 import unicode
 import ./incidents { Plan }
-import ./input {
-  BadFile, BadRecord, Problem, has_odd_line_end, line_end_advice, name_key, plain_form, read_amount,
-}
+import ./input { BadFile, BadRecord, Problem, has_odd_line_end, line_end_advice, read_amount }
+import ./keys { name_key, plain_form }
 import ./pricing { Cents, Dollars, Hundredths, Miles, Rates }
 
 // `plans` is keyed by `name_key`.

@@ -1,6 +1,7 @@
 // Spells one name in the many ways that a clerk or a spreadsheet might. It uses none of the code
 // that matches names, so that the two can't share a mistake.
 import random { Rng }
+import unicode
 
 const spaces: List<Text> = [" ", "  ", "\u{a0}", "\u{2009}", "\u{3000}", " \u{200b} "]
 
@@ -38,6 +39,17 @@ pub const line_ends: List<Text> = [
   "\u{2028}",
   "\u{2029}",
 ]
+
+// Every character that has this Unicode property.
+pub fn chars_with(property: Str) -> List<Char> {
+  ranges = unicode.property_ranges(property) else panic("{property} is a Unicode property")
+  var chars = List<Char>()
+  for range in ranges.chunks(2) {
+    for code in range[0]..=range[1] { chars.push(Char.of(u32(code)) else continue) }
+  }
+
+  chars
+}
 
 fn one_of(choices: [Text], edit rng: Rng) -> Text { choices[rng.below(choices.size)] }
 
