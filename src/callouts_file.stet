@@ -1,54 +1,38 @@
 // Reads callouts from CSV. Columns are found by name, and any others are ignored.
 import csv
-import time
 import unicode
 import ./incidents { Breakdown, Callout }
 import ./input {
-  BadRecord, Problem, char_code, has_odd_line_end, invisible_note, line_end_advice, read_digits,
+  BadRecord, Problem, char_code, has_odd_line_end, invisible_note, line_end_advice, parse_time,
+  read_digits,
 }
 import ./keys { fault_key, id_key, name_key, vehicle_key }
 import ./pricing { Hundredths, Miles, miles_text }
 import ./rates_file { Club }
+import ./run_on { TimeHeading, find_time_heading }
 
 part callouts_file_spec
 
 pub data Record { line: Int, callout: Callout }
 
-// A file's good records, and the problems with the rest. Each list is in line order.
-// `run_on` is set if a heading is a time. One without seconds doesn't refuse the file by itself,
-// since billed files may have one.
-pub data Contents { records: List<Record>, problems: List<Problem>, run_on: Problem? = none }
+// `records` are the file's good rows. `own_problems` refuse it whatever the other files hold, and
+// the ledger finds the problems that depend on those. Each list is in line order.
+pub data Contents {
+  records: List<Record>,
+  own_problems: List<Problem>,
+  time_heading: TimeHeading? = none,
+}
 
 type Column = id | member | plan | vehicle | fault | time | miles
 
 // `positions` has a place in the row for every column.
 type Header { width: Size, positions: Map<Column, Size> }
 
-const minutes_end = "2027-01-04T09:30".size
-
-// Reads any time that `time.parse` does, which may also go straight from its minutes to its offset.
-fn parse_time(text: Str) -> Moment? {
-  claim if time.parse(text) is some(moment) { result == moment }
-
-  if time.parse(text) is some(moment) { return moment }
-  if (try text.get(minutes_end)) is not 'Z' | 'z' | '+' | '-' { return none }
-  time.parse("{text[..minutes_end]}:00{text[minutes_end..]}")
-}
-
-fn is_time(text: Str) -> Bool { parse_time(unicode.trim(text)) is not none }
-
-fn is_time_with_seconds(text: Str) -> Bool { time.parse(unicode.trim(text)) is not none }
-
-const run_on_message = "the header runs on into a callout: {line_end_advice}"
-
 fn read_header(cells: [Text]) -> Header {
   claim if succeeds { result.width == cells.size }
   claim if succeeds {
     every column, at in result.positions { at < cells.size and is_heading_of(column, cells[at]) }
   }
-
-  // Otherwise the callouts would pass for the headings of ignored columns.
-  if cells.any(cell => is_time_with_seconds(cell)) { fail BadRecord { message: run_on_message } }
 
   names = cells.map(cell => name_key(cell))
   var positions = Map<Column, Size>(), mistakes = List<Text>()
@@ -221,9 +205,9 @@ fn next_row(lines: [Str], edit line: Size) -> List<Text>? {
 pub fn read_callouts(text: Str, club: Club) -> Contents {
   // Each line below the header is blank or is one callout, and no other line hides inside it.
   spec rows = filled_lines(text.lines())
-  claim if result.problems.is_empty() { result.records.size == rows.size - 1 }
-  claim if result.problems.is_empty() { hide_no_line(text.lines()) }
-  claim if result.problems.is_empty() {
+  claim if result.own_problems.is_empty() { result.records.size == rows.size - 1 }
+  claim if result.own_problems.is_empty() { hide_no_line(text.lines()) }
+  claim if result.own_problems.is_empty() {
     every at, record in result.records { is_read_from(record.callout, rows[at + 1], rows[0], club) }
   }
 
@@ -243,14 +227,19 @@ pub fn read_callouts(text: Str, club: Club) -> Contents {
   lines = text.lines()
   var line: Size = 0
   var records = List<Record>(), problems = List<Problem>(), id_lines = Map<Text, Int>()
-  var run_on: Problem? = none
+  var time_heading: TimeHeading? = none
   {
     headings = next_row(lines, edit line) else {
       problems.push(Problem { line: 1, message: "there's no header row" })
-      return Contents { records, problems }
+      return Contents { records, own_problems: problems }
     }
 
-    if headings.any(cell => is_time(cell)) { run_on = Problem { line, message: run_on_message } }
+    // Only the ledger knows if the file is billed, so suppose that it is. The ledger asks again.
+    time_heading = find_time_heading(headings, line)
+    if time_heading is some(heading) and heading.problem(is_billed: true) is some(problem) {
+      return Contents { records, own_problems: [problem], time_heading }
+    }
+
     header = read_header(headings)
     spec var done = 1
     while next_row(lines, edit line) is some(row) {
@@ -273,5 +262,5 @@ pub fn read_callouts(text: Str, club: Club) -> Contents {
     problems.push(Problem { line, message: bad.message })
   }
 
-  Contents { records, problems, run_on }
+  Contents { records, own_problems: problems, time_heading }
 }

@@ -14,11 +14,11 @@ fn contents_of(text: Str) -> Contents { read_callouts(text, read_club(rates_text
 
 fn read_all(text: Str) -> List<Callout> {
   contents = contents_of(text)
-  if not contents.problems.is_empty() { fail BadFile { problems: contents.problems } }
+  if not contents.own_problems.is_empty() { fail BadFile { problems: contents.own_problems } }
   contents.records.map(record => record.callout)
 }
 
-fn problems(text: Str) -> List<Text> { contents_of(text).problems.map(with_line) }
+fn problems(text: Str) -> List<Text> { contents_of(text).own_problems.map(with_line) }
 
 test "columns are found by name in a spreadsheet's export" {
   text = "\u{feff}Miles,Time,Note,Fault,Vehicle,Plan,Member, ID\r\n,,,,,,,\r\n"
@@ -172,7 +172,7 @@ test "a cost that's too large to count is refused, whatever the limit" {
   text = "{columns}\nC1,Ann,Basic,V1,belt,2027-01-04T09:30:00Z,{miles}"
   message = "the cost of {miles}.00 miles is too large to count"
   expect read_callouts(text, read_club("{rates_text}longest tow = {miles}"))
-    == Contents { records: [], problems: [Problem { line: 2, message }] }
+    == Contents { records: [], own_problems: [Problem { line: 2, message }] }
 }
 
 test "an invisible character doesn't make an id new" {
@@ -279,7 +279,7 @@ fn write_rows(rows: [Row], seed: u32) -> Written {
 }
 
 fn check_bad_lines(file: Written) {
-  expect contents_of(file.text).problems.map(problem => problem.line else 0) == file.bad_lines
+  expect contents_of(file.text).own_problems.map(problem => problem.line else 0) == file.bad_lines
 }
 
 test "a file of good rows is accepted, however it's laid out" (blanks: List<Bool>, seed: u32) {

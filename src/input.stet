@@ -1,4 +1,5 @@
-// What the two input files have in common: amounts, line ends and how problems are reported.
+// What the readers of the input files share: amounts, times, line ends and problems.
+import time
 import unicode
 
 // `line` is none if the problem is with the file as a whole.
@@ -52,4 +53,15 @@ pub fn read_digits<D: Decimal>(label: Str, text: Str) -> D? {
 
 pub fn read_amount<D: Decimal>(label: Str, text: Str) -> D {
   read_digits<D>(label, text) else fail BadRecord { message: "{label} \"{text}\" is too large" }
+}
+
+const minutes_end = "2027-01-04T09:30".size
+
+// Reads any time that `time.parse` does, which may also go straight from its minutes to its offset.
+pub fn parse_time(text: Str) -> Moment? {
+  claim if time.parse(text) is some(moment) { result == moment }
+
+  if time.parse(text) is some(moment) { return moment }
+  if (try text.get(minutes_end)) is not 'Z' | 'z' | '+' | '-' { return none }
+  time.parse("{text[..minutes_end]}:00{text[minutes_end..]}")
 }

@@ -65,7 +65,7 @@ spec fn agrees_with(callout: Callout, billed_files: [File]) -> Bool {
 spec fn is_same_tow(a: Callout, b: Callout) -> Bool { Callout { ..a, id: b.id } == b }
 
 spec fn is_good(file: File, billed_files: [File]) -> Bool {
-  file.contents.problems.is_empty()
+  file.contents.own_problems.is_empty()
     and every record in file.contents.records { agrees_with(record.callout, billed_files) }
 }
 
@@ -207,24 +207,34 @@ fn new_callout_problems(
 
 fn refusal(file: File, originals: Map<Text, Original>, others: [Problem]) -> Refusal? {
   claim (result is none)
-    == (file.contents.problems.is_empty()
+    == (file.contents.own_problems.is_empty()
       and others.is_empty()
       and file.contents.records.all(record => is_copy_or_new(record.callout, originals)))
 
   conflicts = file.contents.records.filter_map(record => conflict(record, originals))
-  problems = file.contents.problems + conflicts + others
+  problems = file.contents.own_problems + conflicts + others
   if problems.is_empty() { return none }
   Refusal { file: file.name, problems: problems.sorted_by(problem => problem.line else 0) }
 }
 
-// A header that may hide a callout is refused, unless this is a billed file that's being sent
-// again.
-fn run_on_refusal(callouts: File, originals: Map<Text, Original>) -> Refusal? {
-  problem = try callouts.contents.run_on
+// Whether the callouts file looks like a billed file that's being sent again.
+fn is_sent_again(callouts: File, originals: Map<Text, Original>) -> Bool {
   records = callouts.contents.records
-  is_all_billed = records.all(record => original_of(record.callout, originals) is not none)
-  if is_all_billed and not records.is_empty() { return none }
+  not records.is_empty()
+    and records.all(record => original_of(record.callout, originals) is not none)
+}
+
+fn header_refusal(callouts: File, originals: Map<Text, Original>) -> Refusal? {
+  heading = try callouts.contents.time_heading
+  problem = try heading.problem(is_billed: is_sent_again(callouts, originals))
   Refusal { file: callouts.name, problems: [problem] }
+}
+
+// A heading may be a time only if it has no seconds, and the file has callouts that are all billed.
+spec fn has_allowed_header(callouts: File, billed_files: [File]) -> Bool {
+  heading = callouts.contents.time_heading else return true
+  rows = callouts_in(callouts)
+  not heading.has_seconds and rows.size > 0 and every tow in rows { is_billed(tow, billed_files) }
 }
 
 // Returns every tow or fails, since a bad record in one file could be a first tow for another.
@@ -236,9 +246,7 @@ pub fn merge(take callouts: File, billed_files: [File]) -> Tows {
       and every tow in rows {
         is_billed(tow, billed_files) or may_be_new(tow, old callouts, billed_files)
       }
-      and if (old callouts).contents.run_on is not none {
-        rows.size > 0 and every tow in rows { is_billed(tow, billed_files) }
-      })
+      and has_allowed_header(old callouts, billed_files))
 
   // The billed tows are those of the billed files, and the new ones are all the other rows.
   claim if succeeds {
@@ -299,7 +307,7 @@ pub fn merge(take callouts: File, billed_files: [File]) -> Tows {
   originals = originals_by_key(billed_files)
   var refusals = billed_files.filter_map(file => refusal(file, originals, []))
   new_problems = new_callout_problems(callouts, billed_files, originals)
-  own = run_on_refusal(callouts, originals) else refusal(callouts, originals, new_problems)
+  own = header_refusal(callouts, originals) else refusal(callouts, originals, new_problems)
   if own is some(first) { refusals.insert(0, first) }
   if not refusals.is_empty() { fail BadFiles { refusals } }
 

@@ -199,7 +199,7 @@ test "no damage to the file's structure loses a row" {
   for position in 0..csv_of(rows).size {
     text = damaged(csv_of(rows), u16(position), new_byte).utf8_lossy()
     contents = callouts_file.read_callouts(text, club)
-    if not contents.problems.is_empty() { continue }
+    if not contents.own_problems.is_empty() { continue }
     expect contents.records.map(record => record.callout.id).sorted() == ids_in(text)
   }
 }
