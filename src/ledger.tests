@@ -1,6 +1,6 @@
 import random
 import ./callouts_file { read_callouts }
-import ./messages { already_billed, same_tow, with_line }
+import ./messages { already_billed, placeholder, same_tow, with_line }
 import ./rates_file { read_club }
 import ./samples { csv_of, rates_text }
 import ./spellings { respell_plate }
@@ -142,7 +142,7 @@ test "a placeholder in any spelling is refused just when it's whole and new" (se
   word = each("N/A", "NA", "none", "unknown", "TBD", "no plate")
   vehicle = word.upper_ascii().replace(" ", "")
   today = file_of_one_plate("today", "a", respell_plate(word, edit rng))
-  expect outcome(today, []) == [messages.placeholder("today:2", vehicle)]
+  expect outcome(today, []) == [placeholder("today:2", vehicle)]
 
   sat = file_of_one_plate("sat", "a", respell_plate(word, edit rng))
   expect outcome(today, [sat]) == ["billed: a", "new: ", "copies: a"]
