@@ -37,7 +37,6 @@ These hold across the callouts file and all the billed files.
   before `C9`.
 - A tow at exactly 48 hours is a repeat. Times are compared to the microsecond, and finer digits are
   dropped. There's no limit on dates, so a mistyped year opens another incident.
-- A tow of 0 miles costs the hookup fee, and can open an incident.
 - A billed file with no callouts still counts as one, so the run ends with a total.
 - Each of the total's three sums has to fit in a signed 64-bit count of cents. Only the finished
   sums count, so a large charge and a large refund may cancel out. With `--member`, only that

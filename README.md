@@ -1,8 +1,12 @@
 # Tow Coverage Adjudicator
 
-`towcover` splits the cost of each tow between a roadside club and its member, and says why. Tows of
-the same vehicle for the same fault, within 48 hours of the first, are one incident and share one
-mileage allowance.
+`towcover` is a command for the claims clerks of a roadside club. It splits the cost of each tow
+between the club and its member, and says why. A member's plan covers some miles for each incident.
+Tows of the same vehicle for the same fault, within 48 hours of the first, are one incident and share
+that allowance.
+
+Build it, and then give it a file of callouts and a file of rates. Every example here runs from the
+project's top folder.
 
     stet build -o tmp/towcover
     tmp/towcover example/callouts.csv example/rates.txt
@@ -16,7 +20,7 @@ It prints a statement for each callout, in time order, with times in UTC. The se
       The club pays the $65.00 hookup fee and for 2 miles, and the member for 10 miles, at $4.50 a mile.
 
 ## The files
-All are UTF-8. Miles and dollars are plain numbers with up to two decimal places.
+Every file has to be UTF-8. Miles and dollars are plain numbers with up to two decimal places.
 
 **Callouts** are CSV, with these columns in any order. Other columns are ignored.
 
@@ -27,7 +31,11 @@ Each `id` is unique in its file, `plan` is one from the rates file, and `time` e
 `Z`. A time needs its minutes, but may leave out its seconds, as in `2027-01-02T09:00-05:00`.
 
 **Each row is one line.** A quoted cell may have commas and doubled quotes, but a line break of any
-kind is a bad record, even in a heading or a note.
+kind is a bad record, even in a heading or a note. **A quoted cell can have no spaces outside its
+quotes,** so `C1,"Lee, Ann",Basic` is read and `C1, "Lee, Ann",Basic` is refused.
+
+**Leave out canceled callouts.** A `status` column is ignored like any other, so every row is billed
+as a tow. Even a tow of 0 miles costs the hookup fee, and can start the 48 hours.
 
 A file needn't end with a line break, so **one that was cut short can't always be detected.** If it
 ends partway through `112.25`, that tow may be billed as 11 miles.
@@ -47,11 +55,11 @@ as an odometer reading, is a bad record. The limit is on each tow, and not on an
 ## Billing day by day
 A run knows only the files that it's given. After the rates, give those that earlier runs billed:
 
-    tmp/towcover today.csv rates.txt billed/*.csv
+    tmp/towcover example/today.csv example/rates.txt example/billed/*.csv
 
-Each is a callouts file with its own header. All the tows are ruled on together, but only the new
-ones, which are in no billed file, get statements. No file is written, so add `today.csv` to the
-billed files yourself once it's billed.
+Each billed file is a callouts file with its own header. All the tows are ruled on together, but only
+the new ones, which are in no billed file, get statements. No file is written, so add `today.csv` to
+the billed files yourself once it's billed.
 
 **Copies.** An id may be in several files, if the rows are copies: the same id and member letter for
 letter, and the same plan, vehicle, fault, instant and miles, however those are written. Copies are
@@ -64,8 +72,9 @@ are still two tows,** even by a second or by one letter's case in the member. Bi
 have such rows are accepted, and so are copies of those rows.
 
 **Corrections.** A tow that's reported late can use up an allowance, set another plan or move the 48
-hours. Each billed tow whose shares change gets a correction, in time order among the statements. It
-has these two lines, and then the last four of its statement as it now stands:
+hours. Each billed tow whose shares change gets a correction, in time order among the statements. In
+the example, C1 is reported after its repeat C2 was billed. The correction has these two lines, and
+then the last four of C2's statement as it now stands:
 
     Correction to C2: club pays $13.50 less, Ann Lee owes $13.50 more
       Was: club $87.50, member $31.50. Now: club $74.00, member $45.00.
@@ -80,6 +89,8 @@ statements and the corrections, so either may be negative. "Of" is the cost of t
 **Limits.**
 - The program can't know what was really charged. It prices every tow by the rates given, so
   **changing the rates makes no correction.**
+- **A correction can refund more than was charged,** after a change of rates or a run that missed a
+  billed file. Its old shares are worked out again, from the rates and files that this run is given.
 - Billed files are checked by those rates too, so old plans have to stay listed, and `longest tow`
   can't go below a billed tow's miles.
 - A billed callout can't be amended.
@@ -87,11 +98,13 @@ statements and the corrections, so either may be negative. "Of" is the cost of t
   of daily files takes seconds at most.
 
 ## One member's bills
-    tmp/towcover today.csv rates.txt billed/*.csv --member "Ann Lee"
+To print only one member's statements and corrections, give their name:
 
-This prints only that member's statements and corrections. The option may come before or after the
-files, and needs no billed files. Everyone's tows are still checked and ruled on, so each bill is the
-one that the whole run prints, and its reason may name another member's tow of the same vehicle.
+    tmp/towcover example/today.csv example/rates.txt example/billed/*.csv --member "Ann Lee"
+
+The option may come before or after the files, and needs no billed files. Everyone's tows are still
+checked and ruled on, so each bill is the one that the whole run prints, and its reason may name
+another member's tow of the same vehicle.
 
 The whole name has to match, as plans do: case and extra spaces don't count, but "Ann Lee" isn't "Ann
 Leeson". Here a full stop also counts as a space, so "Ann B. Lee" is "Ann B Lee". Other punctuation
@@ -136,81 +149,50 @@ The exit code is 0 if everything was billed, 1 for bad records or a total that's
 2 for wrong arguments, a member with no callouts or a file that can't be read, and 3 if the output
 couldn't be written. A closed pipe, as with `| head`, gives 141.
 
-## What's proved, and what's only tested
-The proofs cover runs that finish. They don't rule out a crash, such as running out of memory.
-Four jobs that the rules below rely on are only tested:
-- **Reading the command line and the rates file,** including the longest tow and its default, and
-  refusing a blank name.
-- **Reading a time that has no seconds,** and so that leaving out `:00` changes no bill.
-- **Deciding when two spellings are the same** id, member, vehicle, fault, plan or heading. The
-  tests use random spellings. Plates are also tried with every space, dash and invisible character
-  in Unicode, and both plates and faults with every punctuation mark and symbol.
-- **Laying out the output.** Which statements and corrections a run should print is proved, and so
-  are the total's figures. That each then appears once, in order and with only blank lines between,
-  is only tested. So is the line that shows the total.
+## What's proved
+The proofs hold for any input, in runs that finish. They don't rule out a crash, such as running out
+of memory, and they rely on the jobs that the next section lists as only tested.
 
-**Reading.** It's proved that if a callouts file or a billed file is accepted:
-- Each line below the header, unless its cells are blank, becomes exactly one callout. Its values
-  come from that line's cells, under the right headings.
-- No callout has more miles than the longest tow.
-- No two of its callouts have the same id, and each one's cost is small enough to count exactly.
+- **Reading.** In an accepted file of callouts, each line below the header is blank or is exactly one
+  callout, with the values under its headings. No id is used twice, no tow is over the longest tow,
+  and each cost can be counted exactly.
+- **Incidents.** Each callout is ruled on once, in time order, and ids break a tie. A repeat gets
+  only what's left of its incident's allowance, and every other tow gets a full one. No incident is
+  covered for more than its first tow's plan allows. Shuffling the tows changes no bill.
+- **Shares.** The member pays for just the miles beyond the allowance, rounded as above, and the two
+  shares add up to the cost. What a correction adds to one share, it takes from the other.
+- **Refusals.** Nothing is billed unless all the files are accepted. They're refused just when reading
+  them found a bad record or a heading that isn't allowed (see NOTES.md), a row with a billed id isn't
+  a copy, or a new callout has a listed placeholder or is another row but for its id.
+- **Billed files.** Each billed tow is ruled on once, and gets one correction if the new tows change
+  its shares, and otherwise nothing. Each new callout gets one statement, and sending a billed file
+  again charges nobody. If the earlier bills were right, and came from these rates and billed files,
+  each tow has now been charged what one run over them all would charge.
+- **The total.** Its counts and sums are exact, and it's refused just when a sum is too large.
+- **One member.** `--member` chooses all of that member's statements and corrections, as the whole
+  run has them, and nobody else's. The total covers just those and that member's copies. The name is
+  found just when a tow is theirs, and otherwise nothing is printed on standard output.
+- **Printing.** A statement's first line and a correction's first two have the right id, member and
+  amounts. The line that says "Repeat of" or "New incident" is true, and names the right tow. A run
+  that bills exits with 0 only if all of its output was written.
 
-That doesn't say which files are accepted. It's only tested that good files are, that each bad
-record is found and reported on its line, and that every kind of line break in a cell is refused.
+That no tow's cost or share is negative is checked on every run.
 
-**Ruling.** It's proved, for any callouts and rates, that:
-- Each callout gets exactly one ruling, and allowances are spent in time order. Ids break a tie.
-- A repeat tow joins its incident and gets only what's left. No incident is covered for more miles
-  than its first tow's plan allows.
-- Every other tow opens an incident, with its plan's full allowance.
-- The member is charged for just the miles beyond the allowance, rounded as above, and the two
-  shares add up to the cost.
-- Shuffling the callouts changes no ruling.
+## What's only tested
+- It's only tested that the command line and the rates are read rightly, including the longest tow
+  and a blank name, and that a time means the same without its `:00` seconds.
+- Tests alone check that good files are accepted, and that each bad record is found and reported on
+  its line. That includes line breaks in cells, headings that are times and the list of placeholders.
+- Deciding when two spellings are the same id, member, vehicle, fault, plan or heading is tested on
+  random spellings, and on Unicode's spaces, dashes, punctuation and invisible characters.
+- The layout is only tested: that each statement and correction appears once and in order, their
+  other lines, the total's line, how times are written, and that no name adds a line.
+- The error messages, and which code each failure exits with, are only tested.
+- Random runs test that a whole series of days adds up, and that shuffling files or rows changes no
+  byte of the output. Four tests compare the whole output with that of a separate, simple version.
 
-That no amount is negative is checked on every run.
+`stet prove` checks the proofs, and `stet test --scripts` runs the tests.
 
-**Billed files.** It's proved, for the callouts that were read, that:
-- No new callout is billed if it differs from another row only in its id, or if its vehicle is on the
-  program's list of placeholders. That this list is the one above is only tested.
-- The files are accepted together just when no new callout is like that, no file has a bad record of
-  its own, all the rows that share an id are copies, and the callouts file's header isn't refused for
-  a heading that's a time without seconds (see NOTES.md). Finding such a heading is only tested.
-- Every tow in a billed file is ruled on once, however many copies it has.
-- Each new callout gets one statement, and no billed tow gets another. A billed tow gets one
-  correction if the new tows change its shares, and otherwise nothing.
-- Sending a billed file again charges nobody.
-- If the earlier bills were right, then after this run each tow has been charged just what one run
-  over all the tows would charge it.
-- What a correction adds to one share, it takes from the other.
-- The order of the billed tows and of the new ones changes no statement or correction.
-- The total's counts and sums are exact, and it's refused just when a sum is too large to count.
-
-A correction's old shares are worked out again from the files and rates that this run is given. So
-they're what was really charged **only if the rates are the same and every billed file is given.**
-It's only tested that a whole series of runs adds up, and that shuffling the files or their rows
-changes no byte of the output.
-
-**One member.** It's proved that with `--member`:
-- All of that member's statements and corrections are chosen for printing, and nobody else's. They
-  have the whole run's amounts, reasons and order.
-- The total adds up just those, and "already billed" counts just that member's copies.
-- The name is found just when one of the run's tows is theirs, and nothing is printed on standard
-  output unless it's found.
-
-**Printing.** It's proved that:
-- Nothing is billed unless all the files were accepted.
-- A run that bills exits with 0 only if all of its output was written.
-- A statement's first line has its own callout's id, member, two shares and cost. A correction's
-  first two have its id, member, old and new shares, and how much more or less each share is.
-- The line that gives the incident is true. "Repeat of" names the first tow of its incident. "No
-  earlier tow" means that no file has one of that vehicle for that fault. "Over 48 hours since" names
-  the tow that opened the last such incident, which was over 48 hours before.
-
-The other lines, which give the tow, the allowance and the miles that each side pays for, are only
-tested. So are the way that times are written, that no name adds a line to a statement, the error
-messages and which code each failure exits with. Four tests compare the command's whole output with
-that of a separate, simple version, with and without billed files and `--member`, on random rates,
-tows, spellings and time zones.
-
+## Speed
 A million callouts took about 4 seconds and 800 MB. A day's run took 0.3 seconds after a year of
 daily files with 73,000 tows, and 4 seconds and 1 GB after a million billed tows.
